@@ -1,0 +1,18 @@
+# Notes
+
+## Open questions
+- **How much weight is "within tolerance"?** The spec gives no figure. It's 0.01 ct, plus 0.002 ct
+  times the square root of the label's count, rounded down. No caller can widen it.
+- **Who may sort?** The spec names only supervisors, so only they sign in. Anyone who can reach the
+  port may load boundaries, open a parcel, read results and release a parcel that's cleared.
+- **Is hand review part of the machine?** It's taken to happen after the release. The review tray is
+  locked and reconciled like any other, and there's no command to grade its stones.
+
+## Rules that must always hold
+1. A parcel stays locked in until all of it is sorted, and either its count matches exactly and its
+   weight is within tolerance, or a supervisor has recorded the exact difference.
+2. Two parcels never share the machine.
+3. Every stone is counted once, in one tray, even if two are fed together or the power fails.
+4. A stone whose measurement could belong to two grades goes to hand review, and no other does.
+5. Boundaries with a gap or an overlap are never accepted.
+6. What's on record about a stone or a released parcel never changes.
