@@ -1,0 +1,31 @@
+// Names, and the two things that the machine measures.
+
+// A weight in steps of 0.0001 ct, which is the finest that the balance shows.
+pub type Weight = Int
+pub const carat = 10_000
+
+// A tint, from 0 for colorless.
+pub type Color = Int
+
+// The instruments read from 0 up to these values, which aren't included.
+pub const weight_range = 100 * carat
+pub const color_range = 1_000
+
+pub type Name = Text where is_name(it)
+
+fn is_name(text: Str) -> Bool {
+  1 <= text.size <= 32
+    and text.bytes.all(c => c is 'a'..='z' | 'A'..='Z' | '0'..='9' | '-' | '_' | '.' | '/')
+}
+
+type Carats = Decimal(4)
+
+pub fn carats(weight: Weight) -> Text { Carats.units(weight).text() }
+
+// Returns none for a number that would have to be rounded.
+pub fn read_carats(text: Str) -> Weight? { Carats.read(text)?.units }
+
+expect carats(12_340) == "1.2340"
+expect carats(-5) == "-0.0005"
+expect read_carats("1.5") == 15_000
+expect read_carats("0.00001") is none
