@@ -1,7 +1,7 @@
 // Grading boundaries. Each grade is a rectangle, with weight on one side and color on the other.
 import server/store
 import ./rejection { Rejection }
-import ./units { Name }
+import ./units { Color, color_range, Name, Weight, weight_range }
 
 const max_grades = 64
 
@@ -10,11 +10,34 @@ pub data Band { from: Int, to: Int } where from < to
 
 pub data Grade { name: Name, weight: Band, color: Band }
 
+// Whether a stone of exactly this weight and color belongs to the grade.
+pub spec fn belongs(grade: Grade, weight: Int, color: Int) -> Bool {
+  grade.weight.from <= weight < grade.weight.to and grade.color.from <= color < grade.color.to
+}
+
+fn Band.has(self, value: Int) -> Bool { @from <= value < @to }
+
+fn Grade.has(self, weight: Weight, color: Color) -> Bool {
+  @weight.has(weight) and @color.has(color)
+}
+
 pub type Boundaries { pub readonly name: Name, pub readonly grades: List<Grade> }
 
 pub Boundaries is store.Row
 
-pub fn Boundaries.new(name: Name, take grades: List<Grade>) -> Boundaries fails Rejection {
+pub fn Boundaries.new(name: Name, grades: [Grade]) -> Boundaries fails Rejection {
+  // Any stone that the instruments can read belongs to a grade, and no stone belongs to two.
+  claim if succeeds {
+    result.grades == grades and has_no_gap(grades) and has_no_overlap(grades)
+  }
+
+  check_names(grades)
+  check_overlaps(grades)
+  check_gaps(grades)
+  Boundaries { name, grades: copy grades }
+}
+
+fn check_names(grades: [Grade]) {
   if grades.size > max_grades {
     fail Rejection.invalid("there can be {max_grades} grades at most")
   }
@@ -24,6 +47,110 @@ pub fn Boundaries.new(name: Name, take grades: List<Grade>) -> Boundaries fails 
       fail Rejection.invalid("two grades are named {grade.name}")
     }
   }
+}
 
-  Boundaries { name, grades }
+// ## Overlaps
+
+spec fn are_apart(a: Grade, b: Grade) -> Bool {
+  every weight: Int, color: Int {
+    not (belongs(a, weight, color) and belongs(b, weight, color))
+  }
+}
+
+spec fn has_no_overlap(grades: [Grade]) -> Bool {
+  every j in 0..grades.size {
+    every i in 0..j { are_apart(grades[i], grades[j]) }
+  }
+}
+
+fn check_overlaps(grades: [Grade]) {
+  claim succeeds == has_no_overlap(grades)
+
+  for at, grade in grades {
+    invariant has_no_overlap(grades[..at])
+
+    for earlier in grades[..at] {
+      if shared_corner(earlier, grade) is some((weight, color)) {
+        fail Rejection.overlap(earlier.name, grade.name, weight, color)
+      }
+    }
+  }
+}
+
+// Returns the lightest, palest stone that belongs to both grades.
+fn shared_corner(a: Grade, b: Grade) -> (Weight, Color)? {
+  claim (result is none) == are_apart(a, b)
+
+  (weight, color) = (max(a.weight.from, b.weight.from), max(a.color.from, b.color.from))
+  prove (belongs(a, weight, color) and belongs(b, weight, color)) != are_apart(a, b)
+  if a.has(weight, color) and b.has(weight, color) { (weight, color) } else { none }
+}
+
+// ## Gaps
+
+spec fn is_graded(grades: [Grade], weight: Int, color: Int) -> Bool {
+  any grade in grades { belongs(grade, weight, color) }
+}
+
+spec fn has_no_gap(grades: [Grade]) -> Bool {
+  every weight in 0..weight_range {
+    every color in 0..color_range { is_graded(grades, weight, color) }
+  }
+}
+
+// A gap can only begin at zero or where a grade ends, so it's enough to try those corners.
+fn check_gaps(grades: [Grade]) {
+  claim succeeds == has_no_gap(grades)
+
+  weights = starts(grades.map(grade => grade.weight), weight_range)
+  colors = starts(grades.map(grade => grade.color), color_range)
+  for at, weight in weights {
+    invariant every done in weights[..at] {
+      every color in colors { is_graded(grades, done, color) }
+    }
+
+    if colors.first_where(color => not grades.any(grade => grade.has(weight, color)))
+        is some(color) {
+      fail Rejection.gap(weight, color)
+    }
+  }
+
+  prove every weight in 0..weight_range {
+    every color in 0..color_range { is_graded(grades, weight, color) }
+  } by {
+    spec corner_weight = last_start(weights, weight)
+    spec corner_color = last_start(colors, color)
+    prove is_graded(grades, corner_weight, corner_color)
+    prove every grade in grades {
+      if belongs(grade, corner_weight, corner_color) { belongs(grade, weight, color) }
+    }
+  }
+}
+
+// Returns the values at which a gap could begin.
+fn starts(bands: [Band], range: Int) -> List<Int> {
+  require range > 0
+  claim result.has(0) and every start in result { 0 <= start < range }
+  claim every band in bands {
+    if 0 <= band.to < range { result.has(band.to) }
+  }
+
+  var found: List<Int> = [0]
+  for band in bands {
+    if 0 <= band.to < range { found.push_unique(band.to) }
+  }
+
+  found
+}
+
+// The greatest of the starts that isn't above `value`. No grade ends between the two.
+spec fn last_start(all_starts: [Int], value: Int) -> Int {
+  claim result == 0 or (result <= value and all_starts.has(result))
+  claim every start in all_starts {
+    if start <= value { start <= result }
+  }
+
+  last = all_starts.last() else return 0
+  earlier = last_start(all_starts[..all_starts.size - 1], value)
+  if earlier < last <= value { last } else { earlier }
 }

@@ -1,7 +1,14 @@
 // Why a request was refused. A refused request changes nothing.
-import ./units { Name }
+import ./units { carats, Color, Name, Weight }
 
-pub type Rejection = unknown | usage(Text) | invalid(Text) | exists(Name) | missing(Name)
+pub type Rejection =
+  | unknown
+  | usage(Text)
+  | invalid(Text)
+  | exists(Name)
+  | missing(Name)
+  | gap(Weight, Color)
+  | overlap(Name, Name, Weight, Color)
 
 // The first word is for programs, and the rest is for people.
 pub fn Rejection.reply(self) -> Text {
@@ -11,5 +18,8 @@ pub fn Rejection.reply(self) -> Text {
     :invalid(why) => "ERR invalid {why}"
     :exists(name) => "ERR exists the name {name} has been used"
     :missing(name) => "ERR missing nothing is on record as {name}"
+    :gap(weight, color) => "ERR gap no grade takes {carats(weight)} ct at color {color}"
+    :overlap(first, second, weight, color) =>
+      "ERR overlap {first} and {second} both take {carats(weight)} ct at color {color}"
   }
 }
