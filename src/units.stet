@@ -11,6 +11,14 @@ pub type Color = Int
 pub const weight_range = 100 * carat
 pub const color_range = 1_000
 
+// A number of stones and their total weight, or the difference between two of those.
+pub data Tally { stones: Int = 0, weight: Weight = 0 }
+
+pub fn Tally.add_stone(edit self, weight: Weight) {
+  @stones += 1
+  @weight += weight
+}
+
 pub type Name = Text where is_name(it)
 
 fn is_name(text: Str) -> Bool {

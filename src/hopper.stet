@@ -1,0 +1,95 @@
+// The made-up stones that wait to be fed. They aren't stored: each is worked out from the seed and
+// from what's left, so that together they weigh exactly what the parcel holds.
+import random
+import server/store
+import ./units { carat, Color, Tally, Weight }
+
+// These limits are this machine's choices. Two of the heaviest stones still fit on the balance.
+const max_stones = 100_000
+const lightest = carat / 50
+const heaviest = 40 * carat
+
+const double_feed_chance = 0.03
+
+// A round stone of one carat is this many micrometers across.
+pub const one_carat_length = 4_770
+
+// What a stone is really like, with its length in micrometers. The machine only sees this through
+// its instruments.
+pub data Stone { weight: Weight, color: Color, length: Int }
+
+// What drops onto the pan in one feed, and a seed for the instruments' errors in measuring it.
+pub data Load { stones: List<Stone>, noise_seed: u64 }
+
+pub fn can_hold(contents: Tally) -> Bool {
+  0 <= contents.stones <= max_stones
+    and contents.stones * lightest <= contents.weight <= contents.stones * heaviest
+}
+
+pub type Hopper {
+  pub readonly left: Tally,
+  seed: Int,
+  feeds: Int = 0,
+  is_slowed: Bool = false,  // After a load comes back, the next feed is too gentle to take two.
+} where can_hold(left)
+
+pub Hopper is store.Row
+
+pub fn Hopper.new(contents: Tally, seed: Int) -> Hopper {
+  require can_hold(contents)
+
+  Hopper { left: contents, seed }
+}
+
+pub fn Hopper.is_empty(self) -> Bool { @left.stones == 0 }
+
+// Drops the next stone, and now and then the one behind it too.
+pub fn Hopper.feed(edit self) -> Load {
+  require not @is_empty()
+  claim 1 <= result.stones.size <= 2
+  claim @left.stones + result.stones.size == old @left.stones
+  claim @left.weight + result.stones.sum(stone => stone.weight) == old @left.weight
+
+  // Feeds use the seed's odd streams, and stones use the even ones.
+  var rng = random.stream(@seed, 2 * @feeds + 1)
+  var stones: List<Stone> = [@take_stone()]
+  if not @is_empty() and not @is_slowed and rng.chance(double_feed_chance) {
+    stones.push(@take_stone())
+  }
+
+  @feeds += 1
+  @is_slowed = false
+  Load { stones, noise_seed: rng.next() }
+}
+
+// Returns the latest load, whose stones will be the next to be fed.
+pub fn Hopper.put_back(edit self, load: Load) {
+  @left = Tally {
+    stones: @left.stones + load.stones.size,
+    weight: @left.weight + load.stones.sum(stone => stone.weight),
+  }
+
+  @is_slowed = true
+}
+
+fn Hopper.take_stone(edit self) -> Stone {
+  var rng = random.stream(@seed, 2 * @left.stones)
+
+  // A parcel has been sieved, so its stones are of a similar size. Each also has to leave a weight
+  // that the others can make up.
+  average = @left.weight / @left.stones
+  others = @left.stones - 1
+  weight = rng.between(average * 3 / 10, average * 17 / 10).clamp(
+    max(lightest, @left.weight - others * heaviest),
+    min(heaviest, @left.weight - others * lightest),
+  )
+  @left = Tally { stones: others, weight: @left.weight - weight }
+
+  elongation = 0.95 + 0.2 * rng.float()
+  length = F64(one_carat_length) * (F64(weight) / F64(carat)).cbrt() * elongation
+  Stone {
+    weight,
+    color: rng.between(10, 490) + rng.between(10, 490),  // Middling tints are the most common.
+    length: length.to_int() else panic("a stone's weight is within the balance's range"),
+  }
+}
