@@ -11,6 +11,11 @@ pub type Color = Int
 pub const weight_range = 100 * carat
 pub const color_range = 1_000
 
+// The true value is no further than `uncertainty` from `value`.
+pub data Reading { value: Int, uncertainty: Size }
+
+pub data Measurement { weight: Reading, color: Reading }
+
 // A number of stones and their total weight, or the difference between two of those.
 pub data Tally { stones: Int = 0, weight: Weight = 0 }
 
