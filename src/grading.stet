@@ -1,7 +1,7 @@
 // Grading boundaries. Each grade is a rectangle, with weight on one side and color on the other.
 import server/store
 import ./rejection { Rejection }
-import ./units { Color, color_range, Name, Weight, weight_range }
+import ./units { Color, color_range, Measurement, Name, Reading, Weight, weight_range }
 
 const max_grades = 64
 
@@ -47,6 +47,44 @@ fn check_names(grades: [Grade]) {
       fail Rejection.invalid("two grades are named {grade.name}")
     }
   }
+}
+
+// ## Grading a stone
+
+// Whether every stone that could have given this measurement belongs to the grade.
+pub spec fn surely_belongs(grade: Grade, measured: Measurement) -> Bool {
+  every weight: Int, color: Int {
+    if could_be(measured.weight, weight) and could_be(measured.color, color) {
+      belongs(grade, weight, color)
+    }
+  }
+}
+
+spec fn could_be(reading: Reading, value: Int) -> Bool {
+  -reading.uncertainty <= value - reading.value <= reading.uncertainty
+}
+
+// Returns the position of the stone's grade, or none if the stone is borderline.
+pub fn Boundaries.grade_of(self, measured: Measurement) -> Size? {
+  claim match result {
+    some(at) => at < @grades.size and surely_belongs(@grades[at], measured)
+    none => every grade in @grades { not surely_belongs(grade, measured) }
+  }
+
+  @grades.find_where(grade => grade.covers(measured))
+}
+
+fn Grade.covers(self, measured: Measurement) -> Bool {
+  claim result == surely_belongs(self, measured)
+
+  Measurement { weight, color } = measured
+  (lightest, palest) = (weight.value - weight.uncertainty, color.value - color.uncertainty)
+  (heaviest, darkest) = (weight.value + weight.uncertainty, color.value + color.uncertainty)
+  prove if surely_belongs(self, measured) {
+    belongs(self, lightest, palest) and belongs(self, heaviest, darkest)
+  }
+
+  @has(lightest, palest) and @has(heaviest, darkest)
 }
 
 // ## Overlaps

@@ -1,4 +1,5 @@
 import ./protocol
+import ./samples { measured, standard }
 
 fn verdict(grades: Str) -> Text {
   _ = protocol.parse("LOAD test {grades}") catch reason { return reason.reply() }
@@ -34,4 +35,19 @@ fn strips(count: Int) -> Text {
 test "there can be 64 grades" {
   expect verdict(strips(64)) == "accepted"
   expect verdict(strips(65)) == "ERR invalid there can be 64 grades at most"
+}
+
+test "a stone is borderline as soon as its uncertainty reaches another grade" {
+  boundaries = standard()
+  expect boundaries.grade_of(measured(4_994, 100)) == 0
+  expect boundaries.grade_of(measured(4_995, 100)) is none
+  expect boundaries.grade_of(measured(5_004, 100)) is none
+  expect boundaries.grade_of(measured(5_005, 100)) == 1
+  expect boundaries.grade_of(measured(9_000, 394)) == 1
+  expect boundaries.grade_of(measured(9_000, 395)) is none
+  expect boundaries.grade_of(measured(9_000, 405)) == 2
+}
+
+test "a color boundary doesn't matter to a stone whose grade takes both colors" {
+  expect standard().grade_of(measured(3_000, 400)) == 0
 }

@@ -1,0 +1,30 @@
+// Values that the tests of several modules share.
+import ./grading { Band, Boundaries, Grade }
+import ./units { Color, Measurement, Name, Reading, Weight }
+
+fn grade(name: Name, weights: (Weight, Weight), colors: (Color, Color)) -> Grade {
+  Grade {
+    name,
+    weight: Band { from: weights.0, to: weights.1 },
+    color: Band { from: colors.0, to: colors.1 },
+  }
+}
+
+// Stones are small below half a carat. Larger ones are white below color 400, and otherwise tinted.
+pub fn standard() -> Boundaries {
+  Boundaries("standard", [
+    grade("small", (0, 5_000), (0, 1_000)),
+    grade("white", (5_000, 1_000_000), (0, 400)),
+    grade("tinted", (5_000, 1_000_000), (400, 1_000)),
+  ]) catch _ {
+    panic("these boundaries are sound")
+  }
+}
+
+// A measurement in which both readings have the same uncertainty.
+pub fn measured(weight: Weight, color: Color, uncertainty: Size = 5) -> Measurement {
+  Measurement {
+    weight: Reading { value: weight, uncertainty },
+    color: Reading { value: color, uncertainty },
+  }
+}
