@@ -5,6 +5,9 @@ import ./units { Color, color_range, Measurement, Name, Reading, Weight, weight_
 
 const max_grades = 64
 
+// The name of the tray for stones that need a person to grade them.
+pub const review: Name = "review"
+
 // The values from `from` up to `to`, which isn't included.
 pub data Band { from: Int, to: Int } where from < to
 
@@ -43,6 +46,10 @@ fn check_names(grades: [Grade]) {
   }
 
   for at, grade in grades {
+    if grade.name == review {
+      fail Rejection.invalid("{review} is the tray for hand review")
+    }
+
     if grades[..at].any(earlier => earlier.name == grade.name) {
       fail Rejection.invalid("two grades are named {grade.name}")
     }

@@ -1,0 +1,103 @@
+// A parcel's account: what its label says, and what's in each tray. Other modules can't write its
+// fields.
+import server/store
+import ./grading { Boundaries, surely_belongs }
+import ./inspection { Inspected, Misfeed }
+import ./units { carat, Name, Tally, Weight }
+
+pub type Status =
+  | sorting     // There are stones in the hopper.
+  | reconciled  // The trays agree with the label.
+  | held        // They don't.
+
+pub type Parcel {
+  pub readonly id: Name,
+  pub readonly label: Tally,
+  pub readonly tolerance: Weight,
+  pub readonly boundaries: Boundaries,
+  pub readonly trays: List<Tally>,  // One for each grade, and then one for hand review.
+  pub readonly remeasured: Int = 0,
+  pub readonly doubles: Int = 0,
+  pub readonly unsettled: Int = 0,
+  pub readonly is_sorted: Bool = false,
+} where trays.size == boundaries.grades.size + 1
+
+pub Parcel is store.Row
+
+pub fn Parcel.new(id: Name, label: Tally, boundaries: Boundaries) -> Parcel {
+  require label.stones >= 1
+  claim result.id == id and result.label == label and result.boundaries == boundaries
+  claim every tray in result.trays { tray.stones == 0 and tray.weight == 0 }
+
+  trays = List.filled(boundaries.grades.size + 1, Tally {})
+  Parcel { id, label, tolerance: tolerance_for(label.stones), boundaries, trays }
+}
+
+// This allows for a label that's rounded to 0.01 ct, and for the balance's errors. Those mostly
+// cancel out, so they grow with the square root of the count.
+fn tolerance_for(stones: Int) -> Weight { carat / 100 + carat / 500 * stones.isqrt() }
+
+// ## Sorting
+
+// Drops a stone into its tray, and returns that tray's position.
+pub fn Parcel.add_stone(edit self, stone: Inspected) -> Size {
+  require not @is_sorted
+
+  // One tray gains the stone and its weight, and the others stay as they were.
+  claim result < @trays.size and @trays.size == old @trays.size
+  claim @trays[result].stones == (old @trays)[result].stones + 1
+  claim @trays[result].weight == (old @trays)[result].weight + stone.measured.weight.value
+  claim every at, tray in @trays { at == result or tray == (old @trays)[at] }
+
+  // It goes to hand review exactly when no grade is certain.
+  claim if @boundaries.grades.get(result) is some(grade) {
+    surely_belongs(grade, stone.measured)
+  } else {
+    every grade in @boundaries.grades { not surely_belongs(grade, stone.measured) }
+  }
+
+  tray = @boundaries.grade_of(stone.measured) else @boundaries.grades.size
+  @trays[tray].add_stone(stone.measured.weight.value)
+  if stone.was_remeasured { @remeasured += 1 }
+  tray
+}
+
+pub fn Parcel.note_misfeed(edit self, misfeed: Misfeed) {
+  match misfeed {
+    :double => @doubles += 1
+    :unsettled => @unsettled += 1
+  }
+}
+
+pub fn Parcel.finish_sorting(edit self) { @is_sorted = true }
+
+pub fn Parcel.tray_name(self, tray: Size) -> Name {
+  require tray < @trays.size
+
+  if tray == @boundaries.grades.size { grading.review } else { @boundaries.grades[tray].name }
+}
+
+// ## Reconciling
+
+pub fn Parcel.total(self) -> Tally {
+  Tally { stones: @trays.sum(tray => tray.stones), weight: @trays.sum(tray => tray.weight) }
+}
+
+// How much more the trays hold than the label says. A shortage is negative.
+pub fn Parcel.difference(self) -> Tally {
+  total = @total()
+  Tally { stones: total.stones - @label.stones, weight: total.weight - @label.weight }
+}
+
+pub spec fn Parcel.matches_label(self) -> Bool {
+  @trays.sum(tray => tray.stones) == @label.stones
+    and @label.weight - @tolerance <= @trays.sum(tray => tray.weight) <= @label.weight + @tolerance
+}
+
+pub fn Parcel.status(self) -> Status {
+  claim (result is :reconciled) == (@is_sorted and @matches_label())
+
+  if not @is_sorted { return :sorting }
+  difference = @difference()
+  if difference.stones == 0 and difference.weight.abs() <= @tolerance { :reconciled } else { :held }
+}
