@@ -9,6 +9,7 @@ pub type Rejection =
   | missing(Name)
   | gap(Weight, Color)
   | overlap(Name, Name, Weight, Color)
+  | busy(Name)
 
 // The first word is for programs, and the rest is for people.
 pub fn Rejection.reply(self) -> Text {
@@ -21,5 +22,6 @@ pub fn Rejection.reply(self) -> Text {
     :gap(weight, color) => "ERR gap no grade takes {carats(weight)} ct at color {color}"
     :overlap(first, second, weight, color) =>
       "ERR overlap {first} and {second} both take {carats(weight)} ct at color {color}"
+    :busy(parcel) => "ERR busy {parcel} is in the machine"
   }
 }

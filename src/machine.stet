@@ -1,0 +1,76 @@
+// The machine, which has room for one parcel.
+import random
+import server/store
+import ./grading { Boundaries }
+import ./hopper { Hopper }
+import ./inspection { Inspected }
+import ./instruments
+import ./parcel { Parcel }
+import ./rejection { Rejection }
+import ./units { Name, Tally }
+
+// What became of one stone. A parcel's stones are numbered from 1.
+pub data StoneRecord { number: Int, tray: Name, inspected: Inspected }
+
+pub type Machine { pub readonly parcel: Parcel? = none, hopper: Hopper = Hopper(Tally {}, 0) }
+  // A parcel isn't sorted until its last stone has left the hopper, so none is left for the next.
+  claim (@hopper.left.stones > 0) == (@parcel is some(inside) and not inside.is_sorted)
+
+pub Machine is store.Row
+
+pub fn Machine.new() -> Machine { Machine {} }
+
+// Breaks a parcel's seal, and pours what it really holds into the hopper.
+pub fn Machine.open(
+  edit self,
+  id: Name,
+  label: Tally,
+  boundaries: Boundaries,
+  take poured: Hopper,
+) {
+  require label.stones >= 1
+
+  // A parcel only goes into an empty machine, and starts with empty trays.
+  claim succeeds == (old @parcel is none)
+  claim if fails { identical(self, old self) }
+  claim if succeeds {
+    @parcel is some(opened)
+      and opened.id == id
+      and opened.label == label
+      and every tray in opened.trays { tray.stones == 0 and tray.weight == 0 }
+  }
+
+  if @parcel is some(inside) { fail Rejection.busy(inside.id) }
+  var parcel = Parcel(id, label, boundaries)
+  if poured.is_empty() { parcel.finish_sorting() }
+  @parcel = parcel
+  @hopper = poured
+}
+
+pub fn Machine.is_sorting(self) -> Bool { not @hopper.is_empty() }
+
+// Feeds one load past the instruments. Returns none if it went back to the hopper.
+pub fn Machine.feed(edit self) -> StoneRecord? {
+  require @is_sorting()
+
+  edit parcel = @parcel else panic("the stones in the hopper belong to a parcel")
+  load = @hopper.feed()
+  var rng = random.new(load.noise_seed)
+  finding = inspection.inspect(
+    parcel.boundaries,
+    instruments.shadow(load),
+    pass => instruments.measure(load, pass, edit rng),
+  )
+  match finding {
+    :misfeed(misfeed) => {
+      @hopper.put_back(load)
+      parcel.note_misfeed(misfeed)
+      none
+    }
+    :single(inspected) => {
+      tray = parcel.add_stone(inspected)
+      if @hopper.is_empty() { parcel.finish_sorting() }
+      StoneRecord { number: parcel.total().stones, tray: parcel.tray_name(tray), inspected }
+    }
+  }
+}

@@ -1,0 +1,67 @@
+import ./hopper { Stone }
+import ./samples { standard }
+import ./units { carat }
+
+type Count = Int where 1 <= it <= 150
+type Average = Int where 200 <= it <= 400_000
+
+// Sorts a parcel to the end, and returns it with its stones' records.
+fn sort(label: Tally, contents: Tally, seed: Int) -> (Parcel, List<StoneRecord>) {
+  var machine = Machine(), records = List<StoneRecord>()
+  machine.open("P1", label, standard(), Hopper(contents, seed))
+  while machine.is_sorting() {
+    if machine.feed() is some(record) { records.push(record) }
+  }
+
+  (machine.parcel else panic("the parcel is still inside"), records)
+}
+
+fn true_stones(contents: Tally, seed: Int) -> List<Stone> {
+  var all = Hopper(contents, seed), stones = List<Stone>()
+  while not all.is_empty() { stones.extend(all.feed().stones) }
+  stones
+}
+
+// The standard boundaries, written out plainly.
+fn true_grade(stone: Stone) -> Str {
+  if stone.weight < 5_000 { "small" } else if stone.color < 400 { "white" } else { "tinted" }
+}
+
+test "an honest parcel reconciles" (stones: Count, average: Average, seed: Int) {
+  contents = Tally { stones, weight: stones * average }
+  (parcel, records) = sort(contents, contents, seed)
+  expect parcel.status() is :reconciled
+  expect records.map(record => record.number) == List.filled_by(stones, at => at + 1)
+}
+
+test "no stone is given a wrong grade, and only those near a boundary go to review" {
+  contents = Tally { stones: 3_000, weight: 1_500 * carat }
+  (parcel, records) = sort(contents, contents, 7)
+  for at, stone in true_stones(contents, 7) {
+    if records[at].tray == "review" {
+      expect (stone.weight - 5_000).abs() <= 10 or (stone.color - 400).abs() <= 6
+    } else {
+      expect records[at].tray == true_grade(stone)
+    }
+  }
+
+  // Each of the hard cases came up, and a second look settled some of the borderline stones.
+  expect parcel.doubles > 0 and parcel.unsettled > 0
+  expect 0 < parcel.trays[3].stones < parcel.remeasured
+  expect parcel.status() is :reconciled
+}
+
+test "a parcel is held if a stone is missing, added or swapped, or if it's empty" (seed: Int) {
+  (stones, carats) = each((19, 10), (21, 10), (20, 9), (0, 0))
+  label = Tally { stones: 20, weight: 10 * carat }
+  (parcel, records) = sort(label, Tally { stones, weight: carats * carat }, seed)
+  expect parcel.status() is :held
+  expect records.size == stones
+}
+
+test "a second parcel is refused" {
+  one = Tally { stones: 1, weight: carat }
+  var machine = Machine()
+  machine.open("P1", one, standard(), Hopper(one, 0))
+  expect machine.open("P2", one, standard(), Hopper(one, 0)) fails :busy("P1")
+}
