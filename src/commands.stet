@@ -1,4 +1,5 @@
 // The requests that write. Each one edits a draft of the State, which is discarded if it fails.
+import ./hopper { Hopper }
 import ./protocol { Command }
 import ./state { State }
 
@@ -8,6 +9,11 @@ pub fn run(edit state: State, command: Command) -> Text {
     :load(boundaries) => {
       state.load(boundaries)
       "OK grades={boundaries.grades.size}"
+    }
+    :open(opening) => {
+      seed = opening.seed else Random.below(1_000_000_000)
+      state.open(opening.id, opening.label, opening.boundaries, Hopper(opening.contents, seed))
+      "OK seed={seed}"
     }
   }
 }

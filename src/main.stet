@@ -1,4 +1,4 @@
-// sorter --listen HOST:PORT [--data DIR]
+// sorter --listen HOST:PORT [--data DIR] [--pace TIME]
 //
 // Plays a machine that sorts rough diamonds. README.md lists its commands.
 import cli
@@ -8,15 +8,17 @@ import tasks
 import server/listener
 import server/saved_state
 import server/saved_state_disk
+import ./feeder
 import ./state { database }
 import ./talk
 
 data Options is cli.Cli {
-  listen: net.Address,  // where callers connect
-  data: cli.File?,      // the folder that holds the records (data by default)
+  listen: net.Address,     // where callers connect
+  data: cli.File?,         // the folder that holds the records (data by default)
+  pace: Duration = 200ms,  // the pause before each feed
 }
 
-fn serve(address: net.Address) {
+fn serve(address: net.Address, pace: Duration) {
   has_listened = listener.serve(
     address.host,
     address.port,
@@ -24,6 +26,7 @@ fn serve(address: net.Address) {
     port => Console.line("listening on {address.line_with_port(port)}"),
     connection => talk.handle_connection(edit connection),
     talk.send_goodbye,
+    background: () => feeder.run(pace),
   )
   if not has_listened { tasks.quit(1) }
 }
@@ -35,6 +38,6 @@ fn main() {
   options = cli.read<Options>("sorter")
   data: Path = options.data?.path() else "data"
   with saved_state.Store = saved_state_disk.open_in(database, data) {
-    database.upkeep().run(() => serve(options.listen))
+    database.upkeep().run(() => serve(options.listen, options.pace))
   }
 }

@@ -1,10 +1,13 @@
 // These tests run the real main on a simulated network, disk and clock.
-import server/scenarios { power_loss, start, write_bytes }
+import tasks
+import server/scenarios {
+  checkpoint, power_loss, send_sigterm, set_disk_fault, start, wait, write_bytes,
+}
 
 with scenarios
 
 fn with_server(scenario: fn()) {
-  scenarios.run(main, settings: ["--listen", "127.0.0.1:8090"], scenario)
+  scenarios.run(main, settings: ["--listen", "127.0.0.1:8090", "--pace", "1s"], scenario)
 }
 
 // Sends a request on the named connection, which stays open. Returns the reply, which is empty if
@@ -43,5 +46,65 @@ test "a line that isn't a command closes the connection, and the lines after it 
 test "a line that's too long is refused" {
   with_server(() => {
     expect send("sorter", "LOAD {"x".repeat(9_000)}").starts_with("ERR long ")
+  })
+}
+
+// Starts the server with the standard boundaries loaded.
+fn with_machine(scenario: fn()) {
+  with_server(() => {
+    expect send("setup", load_standard) == "OK grades=3"
+    scenario()
+  })
+}
+
+test "an opened parcel is sorted at the machine's pace" {
+  with_machine(() => {
+    expect send("sorter", "STATUS") == "OK status=empty"
+    expect send("sorter", "OPEN P1 other 5 3").starts_with("ERR missing ")
+    expect send("sorter", "OPEN P1 standard 5 3 seed=1") == "OK seed=1"
+    wait(2s)
+    expect send("sorter", "STATUS") == "OK status=sorting parcel=P1 sorted=2"
+    wait(10s)
+    expect send("sorter", "STATUS") == "OK status=reconciled parcel=P1 sorted=5"
+    expect send("sorter", "OPEN P2 standard 5 3") == "ERR busy P1 is in the machine"
+  })
+}
+
+test "when several sorters open parcels at once, only one gets the machine" {
+  with_machine(() => {
+    replies = simulate(only: [], () => {
+      tasks.map_index(3, i => send("sorter-{i}", "OPEN P{i} standard 5 3 seed=1"))
+    })
+
+    winner = replies.find("OK seed=1") else panic("one of them should get it")
+    expect replies.count(reply => reply == "ERR busy P{winner} is in the machine") == 2
+    expect send("sorter", "STATUS").contains(" parcel=P{winner} ")
+  })
+}
+
+test "sorting pauses while the disk is full, and then goes on" {
+  with_machine(() => {
+    expect send("sorter", "OPEN P1 standard 5 3 seed=1") == "OK seed=1"
+    set_disk_fault(:full)
+    wait(20s)
+    expect send("sorter", "STATUS") == "OK status=sorting parcel=P1 sorted=0"
+    set_disk_fault(:ok)
+    wait(20s)
+    expect send("sorter", "STATUS") == "OK status=reconciled parcel=P1 sorted=5"
+  })
+}
+
+test "a shutdown doesn't wait for the parcel, which is finished after the next start" {
+  with_machine(() => {
+    expect send("before", "OPEN P1 standard 20 12 seed=1") == "OK seed=1"
+    wait(3s)
+    since = checkpoint()
+    send_sigterm()
+    expect since.exit_codes() == [0]
+    expect checkpoint().at - since.at < 1_000
+
+    start([])
+    wait(30s)
+    expect send("after", "STATUS") == "OK status=reconciled parcel=P1 sorted=20"
   })
 }

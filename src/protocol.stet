@@ -1,11 +1,15 @@
 // Parses a line into a request. README.md lists the commands.
 import ./grading { Band, Boundaries, Grade }
+import ./hopper
 import ./rejection { Rejection }
-import ./units { Name }
+import ./units { Name, Tally, Weight }
 
 pub type Request = query(Query) | command(Command)
-pub type Query = grades(boundaries: Name)
-pub type Command = load(Boundaries)
+pub type Query = grades(boundaries: Name) | status
+pub type Command = load(Boundaries) | open(Opening)
+
+// `contents` is what the sealed parcel really holds, and `seed` chooses its made-up stones.
+pub data Opening { id: Name, boundaries: Name, label: Tally, contents: Tally, seed: Int? = none }
 
 pub fn parse(line: [u8]) -> Request {
   words = (line.utf8() else fail Rejection.unknown).words().list()
@@ -13,6 +17,9 @@ pub fn parse(line: [u8]) -> Request {
     ["LOAD", name, _, ..] =>
       :command(:load(Boundaries(parse_name(name), words[2..].map(parse_grade))))
     ["GRADES", name] => :query(:grades(parse_name(name)))
+    ["OPEN", id, boundaries, stones, carats, ..] =>
+      :command(:open(parse_opening(id, boundaries, parse_tally(stones, carats), words[5..])))
+    ["STATUS"] => :query(:status)
     [word, ..] if usage(word) is some(form) => fail Rejection.usage(form)
     else => fail Rejection.unknown
   }
@@ -21,11 +28,51 @@ pub fn parse(line: [u8]) -> Request {
 table usage(command: Str) -> Str? {
   "LOAD"   => "LOAD boundaries grade:carats-carats:color-color ..."
   "GRADES" => "GRADES boundaries"
+  "OPEN"   => "OPEN parcel boundaries stones carats [inside=stones,carats] [seed=number]"
+  "STATUS" => "STATUS"
   else     => none
 }
 
 fn parse_name(word: Str) -> Name {
   Name.of(word) else fail Rejection.invalid("a name is 1 to 32 letters, digits and - _ . /")
+}
+
+fn parse_number(word: Str) -> Int {
+  word.to_int() else fail Rejection.invalid("a whole number was expected")
+}
+
+fn parse_weight(word: Str) -> Weight {
+  units.read_carats(word) else fail Rejection.invalid("carats are a number with up to 4 decimals")
+}
+
+fn parse_tally(stones: Str, carats: Str) -> Tally {
+  Tally { stones: parse_number(stones), weight: parse_weight(carats) }
+}
+
+// ## Parcels
+
+fn parse_opening(id: Str, boundaries: Str, label: Tally, options: [Str]) -> Opening {
+  var opening = Opening {
+    id: parse_name(id),
+    boundaries: parse_name(boundaries),
+    label,
+    contents: label,
+  }
+
+  for option in options {
+    match option.cut('=') {
+      ("seed", some(seed)) => opening.seed = parse_number(seed)
+      ("inside", some(contents)) if contents.cut(',') is (stones, some(carats)) =>
+        opening.contents = parse_tally(stones, carats)
+      else => fail Rejection.invalid("the options are inside=stones,carats and seed=number")
+    }
+  }
+
+  if label.stones < 1 or not hopper.can_hold(label) or not hopper.can_hold(opening.contents) {
+    fail Rejection.invalid("a parcel has 1 to 100000 stones, of 0.02 to 40 ct each")
+  }
+
+  opening
 }
 
 // ## Grades

@@ -23,3 +23,31 @@ test "colors are whole numbers within the sensor's range" {
 test "no line makes the parser panic" (line: List<u8>) {
   _ = parse(line) catch _ { return }
 }
+
+test "a parcel's contents match its label, unless the caller says otherwise" {
+  label = Tally { stones: 3, weight: 15_000 }
+  plain = Opening { id: "P1", boundaries: "std", label, contents: label }
+  expect parse("OPEN P1 std 3 1.5") == :command(:open(plain))
+  expect parse("OPEN P1 std 3 1.5 seed=9 inside=2,1")
+    == :command(:open(Opening { ..plain, contents: Tally { stones: 2, weight: 10_000 }, seed: 9 }))
+}
+
+test "a parcel that the machine can't take is refused" {
+  rest = each(
+    "0 0",
+    "-1 1",
+    "1 -1",
+    "1 0.0199",
+    "1 40.0001",
+    "100001 5000",
+    "9223372036854775807 1",
+    "1 1e30",
+    "1.5 1",
+    "1 1 inside=0,1",
+    "1 1 inside=-1,1",
+    "1 1 inside=1",
+    "1 1 seed=x",
+    "1 1 tolerance=9",
+  )
+  expect refusal("OPEN P1 std {rest}").starts_with("ERR invalid ")
+}

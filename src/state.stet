@@ -3,10 +3,15 @@
 import server/saved_state
 import server/store
 import ./grading { Boundaries }
+import ./hopper { Hopper }
+import ./machine { Machine }
 import ./rejection { Rejection }
-import ./units { Name }
+import ./units { Name, Tally }
 
-pub type State { boundaries: store.Table<Name, Boundaries, store.OnDisk> = store.Table() }
+pub type State {
+  pub readonly machine: Machine = Machine(),
+  boundaries: store.Table<Name, Boundaries, store.OnDisk> = store.Table(),
+}
 
 pub State is store.Tables
 
@@ -20,6 +25,8 @@ pub State is saved_state.Stored {
   }
 }
 
+// ## Boundaries
+
 // A name is never reused, so nobody can change the boundaries that another caller is about to use.
 pub fn State.load(edit self, take boundaries: Boundaries) {
   name = boundaries.name
@@ -29,4 +36,15 @@ pub fn State.load(edit self, take boundaries: Boundaries) {
 
 pub fn State.boundaries_named(self, name: Name) -> Boundaries {
   @boundaries.get(name) else fail Rejection.missing(name)
+}
+
+// ## Parcels
+
+pub fn State.open(edit self, id: Name, label: Tally, boundaries: Name, take poured: Hopper) {
+  @machine.open(id, label, @boundaries_named(boundaries), poured)
+}
+
+// A feed is one change, so a crash can't leave a stone between the hopper and its tray.
+pub fn State.feed(edit self) {
+  if @machine.is_sorting() { _ = @machine.feed() }
 }
