@@ -25,7 +25,7 @@ test "boundaries survive a power failure, and can't be replaced" {
     start([])
     expect send("after", "LOAD standard all:0-100:0-1000").starts_with("ERR exists ")
     expect send("after", "GRADES standard") == """
-      OK lines=3
+      OK lines=3 boundaries=standard
       small:0.0000-0.5000:0-1000
       white:0.5000-100.0000:0-400
       tinted:0.5000-100.0000:400-1000
@@ -67,6 +67,38 @@ test "an opened parcel is sorted at the machine's pace" {
     wait(10s)
     expect send("sorter", "STATUS") == "OK status=reconciled parcel=P1 sorted=5"
     expect send("sorter", "OPEN P2 standard 5 3") == "ERR busy P1 is in the machine"
+  })
+}
+
+test "results can be polled in parts, and the report accounts for every tray" {
+  with_machine(() => {
+    expect send("sorter", "POLL P1").starts_with("ERR missing ")
+    expect send("sorter", "OPEN P1 standard 4 2.4 seed=228") == "OK seed=228"
+    expect send("sorter", "POLL P1") == "OK lines=0 status=sorting parcel=P1 sorted=0"
+    wait(20s)
+    expect send("sorter", "POLL P1") == """
+      OK lines=4 status=reconciled parcel=P1 sorted=4
+      stone 1 tray=tinted carats=0.7851+-0.0010 color=740+-10 passes=1
+      stone 2 tray=tinted carats=0.5880+-0.0010 color=463+-10 passes=1
+      stone 3 tray=review carats=0.6014+-0.0005 color=397+-3 passes=2
+      stone 4 tray=small carats=0.4266+-0.0014 color=900+-10 passes=1
+      """
+    expect send("sorter", "POLL P1 3") == """
+      OK lines=1 status=reconciled parcel=P1 sorted=4
+      stone 4 tray=small carats=0.4266+-0.0014 color=900+-10 passes=1
+      """
+    expect send("sorter", "POLL P1 4") == "OK lines=0 status=reconciled parcel=P1 sorted=4"
+    expect send("sorter", "REPORT P1") == """
+      OK lines=8 status=reconciled parcel=P1 sorted=4
+      tray small stones=1 carats=0.4266
+      tray white stones=0 carats=0.0000
+      tray tinted stones=2 carats=1.3731
+      tray review stones=1 carats=0.6014
+      total stones=4 carats=2.4011
+      label stones=4 carats=2.4000
+      difference stones=0 carats=0.0011 tolerance=0.0140
+      run boundaries=standard remeasured=1 doubles=1 unsettled=0
+      """
   })
 }
 

@@ -5,7 +5,13 @@ import ./rejection { Rejection }
 import ./units { Name, Tally, Weight }
 
 pub type Request = query(Query) | command(Command)
-pub type Query = grades(boundaries: Name) | status
+
+pub type Query =
+  | grades(boundaries: Name)
+  | status
+  | poll(parcel: Name, after: Int)
+  | report(parcel: Name)
+
 pub type Command = load(Boundaries) | open(Opening)
 
 // `contents` is what the sealed parcel really holds, and `seed` chooses its made-up stones.
@@ -20,6 +26,9 @@ pub fn parse(line: [u8]) -> Request {
     ["OPEN", id, boundaries, stones, carats, ..] =>
       :command(:open(parse_opening(id, boundaries, parse_tally(stones, carats), words[5..])))
     ["STATUS"] => :query(:status)
+    ["POLL", id] => :query(:poll(parse_name(id), 0))
+    ["POLL", id, after] => :query(:poll(parse_name(id), parse_number(after)))
+    ["REPORT", id] => :query(:report(parse_name(id)))
     [word, ..] if usage(word) is some(form) => fail Rejection.usage(form)
     else => fail Rejection.unknown
   }
@@ -30,6 +39,8 @@ table usage(command: Str) -> Str? {
   "GRADES" => "GRADES boundaries"
   "OPEN"   => "OPEN parcel boundaries stones carats [inside=stones,carats] [seed=number]"
   "STATUS" => "STATUS"
+  "POLL"   => "POLL parcel [after]"
+  "REPORT" => "REPORT parcel"
   else     => none
 }
 

@@ -1,33 +1,66 @@
 // The requests that only read.
 import ./grading { Grade }
+import ./inspection { Inspected }
+import ./machine { StoneRecord }
 import ./parcel { Parcel }
 import ./protocol { Query }
 import ./state { State }
-import ./units { carats }
+import ./units { carats, Measurement, Tally }
+
+const stones_per_poll = 500
 
 // Returns the reply.
 pub fn run(state: State, query: Query) -> Text {
   match query {
-    :grades(name) => listing(state.boundaries_named(name).grades.map(grade_line))
-    :status => if state.machine.parcel is some(parcel) {
+    :grades(name) =>
+      listing("boundaries={name}", state.boundaries_named(name).grades.map(grade_line))
+    :status => {
+      parcel = state.machine.parcel else return "OK status=empty"
       "OK {progress(parcel)}"
-    } else {
-      "OK status=empty"
+    }
+    :poll(id, after) => listing(
+      progress(state.parcel(id)),
+      state.stones_after(id, after, stones_per_poll).map(stone_line),
+    )
+    :report(id) => {
+      parcel = state.parcel(id)
+      listing(progress(parcel), reconciliation(parcel))
     }
   }
+}
+
+fn listing(heading: Str, lines: [Text]) -> Text {
+  var reply = "OK lines={lines.size} {heading}"
+  for line in lines { reply.add("\n{line}") }
+  reply
 }
 
 fn progress(parcel: Parcel) -> Text {
   "status={parcel.status().name} parcel={parcel.id} sorted={parcel.total().stones}"
 }
 
-fn listing(lines: [Text]) -> Text {
-  var reply = "OK lines={lines.size}"
-  for line in lines { reply.add("\n{line}") }
-  reply
-}
-
 fn grade_line(grade: Grade) -> Text {
   Grade { name, weight, color } = grade
   "{name}:{carats(weight.from)}-{carats(weight.to)}:{color.from}-{color.to}"
 }
+
+fn stone_line(stone: StoneRecord) -> Text {
+  Inspected { measured: Measurement { weight, color }, was_remeasured } = stone.inspected
+  "stone {stone.number} tray={stone.tray} carats={carats(weight.value)}+-{carats(weight.uncertainty)}"
+    + " color={color.value}+-{color.uncertainty} passes={if was_remeasured { 2 } else { 1 }}"
+}
+
+fn reconciliation(parcel: Parcel) -> List<Text> {
+  var lines = List<Text>()
+  for at, tray in parcel.trays { lines.push("tray {parcel.tray_name(at)} {amounts(tray)}") }
+  lines.push("total {amounts(parcel.total())}")
+  lines.push("label {amounts(parcel.label)}")
+  lines.push("difference {amounts(parcel.difference())} tolerance={carats(parcel.tolerance)}")
+  lines.push(
+    "run boundaries={parcel.boundaries.name} remeasured={parcel.remeasured}"
+      + " doubles={parcel.doubles} unsettled={parcel.unsettled}"
+  )
+  lines
+}
+
+fn amounts(tally: Tally) -> Text { "stones={tally.stones} carats={carats(tally.weight)}" }

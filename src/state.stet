@@ -4,13 +4,16 @@ import server/saved_state
 import server/store
 import ./grading { Boundaries }
 import ./hopper { Hopper }
-import ./machine { Machine }
+import ./machine { Machine, StoneRecord }
+import ./parcel { Parcel }
 import ./rejection { Rejection }
 import ./units { Name, Tally }
 
 pub type State {
   pub readonly machine: Machine = Machine(),
   boundaries: store.Table<Name, Boundaries, store.OnDisk> = store.Table(),
+  // by parcel and number
+  stones: store.Table<(Name, Int), StoneRecord, store.OnDisk> = store.Table(),
 }
 
 pub State is store.Tables
@@ -22,6 +25,18 @@ pub State is saved_state.Stored {
   fn rules(before: State, after: State, edit tx: saved_state.Tx) {
     boundaries_are_fixed = after.boundaries.all_old_rows(before.boundaries, _ => false)
     tx.guard_rule("loaded boundaries never change", boundaries_are_fixed)
+
+    stones_are_fixed = after.stones.all_old_rows(before.stones, _ => false)
+    tx.guard_rule("a stone's record never changes", stones_are_fixed)
+
+    if after.machine.parcel is some(parcel) {
+      (was, now) = (before.machine.parcel?.total() else Tally {}, parcel.total())
+      trays_match_records = after.stones.total_change(before.stones, _ => 1)
+          == now.stones - was.stones
+        and after.stones.total_change(before.stones, stone => stone.inspected.measured.weight.value)
+          == now.weight - was.weight
+      tx.guard_rule("the trays gain just the stones that are recorded", trays_match_records)
+    }
   }
 }
 
@@ -46,5 +61,17 @@ pub fn State.open(edit self, id: Name, label: Tally, boundaries: Name, take pour
 
 // A feed is one change, so a crash can't leave a stone between the hopper and its tray.
 pub fn State.feed(edit self) {
-  if @machine.is_sorting() { _ = @machine.feed() }
+  if @machine.is_sorting() and @machine.feed() is some(stone) {
+    id = @machine.parcel?.id else panic("the stone came from a parcel")
+    @stones.insert((id, stone.number), stone)
+  }
+}
+
+pub fn State.parcel(self, id: Name) -> Parcel {
+  if @machine.parcel is some(inside) and inside.id == id { return inside }
+  fail Rejection.missing(id)
+}
+
+pub fn State.stones_after(self, id: Name, number: Int, limit: Int) -> List<StoneRecord> {
+  @stones.all().under(id).after((id, number)).limit(limit).values()
 }
