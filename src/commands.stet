@@ -4,7 +4,7 @@ import ./protocol { Command }
 import ./state { State }
 
 // Returns the reply.
-pub fn run(edit state: State, command: Command) -> Text {
+pub fn run(edit state: State, command: Command, now: Moment) -> Text {
   match command {
     :load(boundaries) => {
       state.load(boundaries)
@@ -14,6 +14,10 @@ pub fn run(edit state: State, command: Command) -> Text {
       seed = opening.seed else Random.below(1_000_000_000)
       state.open(opening.id, opening.label, opening.boundaries, Hopper(opening.contents, seed))
       "OK seed={seed}"
+    }
+    :release(id) => {
+      state.release(id, now)
+      "OK status=released"
     }
   }
 }

@@ -15,6 +15,18 @@ pub data StoneRecord { number: Int, tray: Name, inspected: Inspected }
 pub type Machine { pub readonly parcel: Parcel? = none, hopper: Hopper = Hopper(Tally {}, 0) }
   // A parcel isn't sorted until its last stone has left the hopper, so none is left for the next.
   claim (@hopper.left.stones > 0) == (@parcel is some(inside) and not inside.is_sorted)
+  // Nothing displaces a parcel or changes its terms, and it leaves only when its trays may unlock.
+  claim every method {
+    if old @parcel is some(was) {
+      match @parcel {
+        some(now) => now.id == was.id
+          and now.label == was.label
+          and now.tolerance == was.tolerance
+          and now.boundaries == was.boundaries
+        none => was.may_unlock()
+      }
+    }
+  }
 
 pub Machine is store.Row
 
@@ -73,4 +85,23 @@ pub fn Machine.feed(edit self) -> StoneRecord? {
       StoneRecord { number: parcel.total().stones, tray: parcel.tray_name(tray), inspected }
     }
   }
+}
+
+// Unlocks the trays and empties the machine. Returns the parcel's final account.
+pub fn Machine.release(edit self, id: Name, now: Moment) -> Parcel {
+  claim succeeds
+    == (old @parcel is some(was) and was.id == id and was.may_unlock() and was.released_at is none)
+  claim if succeeds {
+    @parcel is none and result.id == id and result.released_at == now
+  }
+
+  var parcel = @parcel_named(id)
+  parcel.release(now)
+  @parcel = none
+  parcel
+}
+
+// A caller names the parcel, so that a late or repeated request can't act on the next one.
+pub fn Machine.parcel_named(self, id: Name) -> Parcel {
+  if @parcel is some(inside) and inside.id == id { inside } else { fail Rejection.missing(id) }
 }

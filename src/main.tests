@@ -140,3 +140,37 @@ test "a shutdown doesn't wait for the parcel, which is finished after the next s
     expect send("after", "STATUS") == "OK status=reconciled parcel=P1 sorted=20"
   })
 }
+
+test "a parcel is released once it reconciles, and its records stay as they were" {
+  with_machine(() => {
+    expect send("sorter", "OPEN P1 standard 4 2.4 seed=228") == "OK seed=228"
+    expect send("sorter", "RELEASE P1").starts_with("ERR sorting ")
+    wait(20s)
+    expect send("sorter", "RELEASE P2").starts_with("ERR missing ")
+    expect send("sorter", "RELEASE P1") == "OK status=released"
+    expect send("sorter", "STATUS") == "OK status=empty"
+    (stones, report) = (send("sorter", "POLL P1"), send("sorter", "REPORT P1"))
+    expect stones.starts_with("OK lines=4 status=released parcel=P1 sorted=4\n")
+    expect report.contains("\ntotal stones=4 carats=2.4011\n") and report.contains("\nreleased at=")
+
+    expect send("sorter", "OPEN P1 standard 2 1").starts_with("ERR exists ")
+    expect send("sorter", "OPEN P10 standard 2 1 seed=1") == "OK seed=1"
+    wait(20s)
+    expect send("sorter", "RELEASE P1").starts_with("ERR released ")
+    expect send("sorter", "STATUS") == "OK status=reconciled parcel=P10 sorted=2"
+    expect send("sorter", "POLL P1") == stones
+    expect send("sorter", "REPORT P1") == report
+  })
+}
+
+test "a parcel that's short stays locked in, even after a restart" {
+  with_machine(() => {
+    expect send("before", "OPEN P1 standard 5 3 inside=4,2.4 seed=228") == "OK seed=228"
+    wait(20s)
+    power_loss()
+    start([])
+    expect send("after", "RELEASE P1")
+      == "ERR locked the trays differ from the label by stones=-1 carats=-0.5989"
+    expect send("after", "OPEN P2 standard 5 3").starts_with("ERR busy ")
+  })
+}

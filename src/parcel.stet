@@ -3,12 +3,14 @@
 import server/store
 import ./grading { Boundaries, surely_belongs }
 import ./inspection { Inspected, Misfeed }
+import ./rejection { Rejection }
 import ./units { carat, Name, Tally, Weight }
 
 pub type Status =
   | sorting     // There are stones in the hopper.
   | reconciled  // The trays agree with the label.
   | held        // They don't.
+  | released    // The trays have been unlocked, and the parcel has left the machine.
 
 pub type Parcel {
   pub readonly id: Name,
@@ -20,7 +22,9 @@ pub type Parcel {
   pub readonly doubles: Int = 0,
   pub readonly unsettled: Int = 0,
   pub readonly is_sorted: Bool = false,
+  pub readonly released_at: Moment? = none,
 } where trays.size == boundaries.grades.size + 1
+  claim if @released_at is not none { @may_unlock() }
 
 pub Parcel is store.Row
 
@@ -95,9 +99,26 @@ pub spec fn Parcel.matches_label(self) -> Bool {
 }
 
 pub fn Parcel.status(self) -> Status {
-  claim (result is :reconciled) == (@is_sorted and @matches_label())
+  claim (result is :reconciled) == (@is_sorted and @matches_label() and @released_at is none)
 
+  if @released_at is not none { return :released }
   if not @is_sorted { return :sorting }
   difference = @difference()
   if difference.stones == 0 and difference.weight.abs() <= @tolerance { :reconciled } else { :held }
+}
+
+// ## Releasing
+
+pub spec fn Parcel.may_unlock(self) -> Bool { @is_sorted and @matches_label() }
+
+pub fn Parcel.release(edit self, now: Moment) {
+  claim succeeds == (old @may_unlock() and old @released_at is none)
+  claim identical(self, if succeeds { Parcel { ..old self, released_at: now } } else { old self })
+
+  match @status() {
+    :sorting => fail Rejection.sorting
+    :held => fail Rejection.locked(@difference())
+    :released => fail Rejection.released
+    :reconciled => @released_at = now
+  }
 }

@@ -12,7 +12,7 @@ pub type Query =
   | poll(parcel: Name, after: Int)
   | report(parcel: Name)
 
-pub type Command = load(Boundaries) | open(Opening)
+pub type Command = load(Boundaries) | open(Opening) | release(parcel: Name)
 
 // `contents` is what the sealed parcel really holds, and `seed` chooses its made-up stones.
 pub data Opening { id: Name, boundaries: Name, label: Tally, contents: Tally, seed: Int? = none }
@@ -29,19 +29,21 @@ pub fn parse(line: [u8]) -> Request {
     ["POLL", id] => :query(:poll(parse_name(id), 0))
     ["POLL", id, after] => :query(:poll(parse_name(id), parse_number(after)))
     ["REPORT", id] => :query(:report(parse_name(id)))
+    ["RELEASE", id] => :command(:release(parse_name(id)))
     [word, ..] if usage(word) is some(form) => fail Rejection.usage(form)
     else => fail Rejection.unknown
   }
 }
 
 table usage(command: Str) -> Str? {
-  "LOAD"   => "LOAD boundaries grade:carats-carats:color-color ..."
-  "GRADES" => "GRADES boundaries"
-  "OPEN"   => "OPEN parcel boundaries stones carats [inside=stones,carats] [seed=number]"
-  "STATUS" => "STATUS"
-  "POLL"   => "POLL parcel [after]"
-  "REPORT" => "REPORT parcel"
-  else     => none
+  "LOAD"    => "LOAD boundaries grade:carats-carats:color-color ..."
+  "GRADES"  => "GRADES boundaries"
+  "OPEN"    => "OPEN parcel boundaries stones carats [inside=stones,carats] [seed=number]"
+  "STATUS"  => "STATUS"
+  "POLL"    => "POLL parcel [after]"
+  "REPORT"  => "REPORT parcel"
+  "RELEASE" => "RELEASE parcel"
+  else      => none
 }
 
 fn parse_name(word: Str) -> Name {

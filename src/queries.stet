@@ -5,7 +5,7 @@ import ./machine { StoneRecord }
 import ./parcel { Parcel }
 import ./protocol { Query }
 import ./state { State }
-import ./units { carats, Measurement, Tally }
+import ./units { amounts, carats, Measurement }
 
 const stones_per_poll = 500
 
@@ -60,7 +60,6 @@ fn reconciliation(parcel: Parcel) -> List<Text> {
     "run boundaries={parcel.boundaries.name} remeasured={parcel.remeasured}"
       + " doubles={parcel.doubles} unsettled={parcel.unsettled}"
   )
+  if parcel.released_at is some(at) { lines.push("released at={at}") }
   lines
 }
-
-fn amounts(tally: Tally) -> Text { "stones={tally.stones} carats={carats(tally.weight)}" }

@@ -1,5 +1,5 @@
 // Why a request was refused. A refused request changes nothing.
-import ./units { carats, Color, Name, Weight }
+import ./units { amounts, carats, Color, Name, Tally, Weight }
 
 pub type Rejection =
   | unknown
@@ -10,6 +10,9 @@ pub type Rejection =
   | gap(Weight, Color)
   | overlap(Name, Name, Weight, Color)
   | busy(Name)
+  | sorting
+  | locked(difference: Tally)
+  | released
 
 // The first word is for programs, and the rest is for people.
 pub fn Rejection.reply(self) -> Text {
@@ -23,5 +26,8 @@ pub fn Rejection.reply(self) -> Text {
     :overlap(first, second, weight, color) =>
       "ERR overlap {first} and {second} both take {carats(weight)} ct at color {color}"
     :busy(parcel) => "ERR busy {parcel} is in the machine"
+    :sorting => "ERR sorting there are still stones in the hopper"
+    :locked(difference) => "ERR locked the trays differ from the label by {amounts(difference)}"
+    :released => "ERR released the parcel has left the machine"
   }
 }

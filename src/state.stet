@@ -13,6 +13,7 @@ pub type State {
   pub readonly machine: Machine = Machine(),
   boundaries: store.Table<Name, Boundaries, store.OnDisk> = store.Table(),
   // by parcel and number
+  released: store.Table<Name, Parcel, store.OnDisk> = store.Table(),
   stones: store.Table<(Name, Int), StoneRecord, store.OnDisk> = store.Table(),
 }
 
@@ -28,6 +29,9 @@ pub State is saved_state.Stored {
 
     stones_are_fixed = after.stones.all_old_rows(before.stones, _ => false)
     tx.guard_rule("a stone's record never changes", stones_are_fixed)
+
+    released_are_fixed = after.released.all_old_rows(before.released, _ => false)
+    tx.guard_rule("a released parcel's account never changes", released_are_fixed)
 
     if after.machine.parcel is some(parcel) {
       (was, now) = (before.machine.parcel?.total() else Tally {}, parcel.total())
@@ -56,6 +60,7 @@ pub fn State.boundaries_named(self, name: Name) -> Boundaries {
 // ## Parcels
 
 pub fn State.open(edit self, id: Name, label: Tally, boundaries: Name, take poured: Hopper) {
+  if @released.has(id) { fail Rejection.exists(id) }
   @machine.open(id, label, @boundaries_named(boundaries), poured)
 }
 
@@ -67,10 +72,12 @@ pub fn State.feed(edit self) {
   }
 }
 
-pub fn State.parcel(self, id: Name) -> Parcel {
-  if @machine.parcel is some(inside) and inside.id == id { return inside }
-  fail Rejection.missing(id)
+pub fn State.release(edit self, id: Name, now: Moment) {
+  if @released.has(id) { fail Rejection.released }
+  @released.insert(id, @machine.release(id, now))
 }
+
+pub fn State.parcel(self, id: Name) -> Parcel { @released.get(id) else @machine.parcel_named(id) }
 
 pub fn State.stones_after(self, id: Name, number: Int, limit: Int) -> List<StoneRecord> {
   @stones.all().under(id).after((id, number)).limit(limit).values()

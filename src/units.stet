@@ -35,6 +35,8 @@ type Carats = Decimal(4)
 
 pub fn carats(weight: Weight) -> Text { Carats.units(weight).text() }
 
+pub fn amounts(tally: Tally) -> Text { "stones={tally.stones} carats={carats(tally.weight)}" }
+
 // Returns none for a number that would have to be rounded.
 pub fn read_carats(text: Str) -> Weight? { Carats.read(text)?.units }
 
