@@ -5,7 +5,7 @@ import ./grading { Boundaries }
 import ./hopper { Hopper }
 import ./inspection { Inspected }
 import ./instruments
-import ./parcel { Parcel }
+import ./parcel { Parcel, SignOff }
 import ./rejection { Rejection }
 import ./units { Name, Tally }
 
@@ -85,6 +85,12 @@ pub fn Machine.feed(edit self) -> StoneRecord? {
       StoneRecord { number: parcel.total().stones, tray: parcel.tray_name(tray), inspected }
     }
   }
+}
+
+pub fn Machine.sign(edit self, id: Name, sign_off: SignOff) {
+  var parcel = @parcel_named(id)
+  parcel.sign(sign_off)
+  @parcel = parcel
 }
 
 // Unlocks the trays and empties the machine. Returns the parcel's final account.

@@ -1,15 +1,17 @@
-// sorter --listen HOST:PORT [--data DIR] [--pace TIME]
+// SUPERVISORS=name:token,… sorter --listen HOST:PORT [--data DIR] [--pace TIME]
 //
 // Plays a machine that sorts rough diamonds. README.md lists its commands.
 import cli
 import net
 import system
 import tasks
+import server/config
 import server/listener
 import server/saved_state
 import server/saved_state_disk
 import ./feeder
 import ./state { database }
+import ./supervisors
 import ./talk
 
 data Options is cli.Cli {
@@ -18,13 +20,13 @@ data Options is cli.Cli {
   pace: Duration = 200ms,  // the pause before each feed
 }
 
-fn serve(address: net.Address, pace: Duration) {
+fn serve(address: net.Address, pace: Duration, tokens: config.Tokens) {
   has_listened = listener.serve(
     address.host,
     address.port,
     talk.options,
     port => Console.line("listening on {address.line_with_port(port)}"),
-    connection => talk.handle_connection(edit connection),
+    connection => talk.handle_connection(edit connection, tokens),
     talk.send_goodbye,
     background: () => feeder.run(pace),
   )
@@ -36,8 +38,9 @@ fn serve(address: net.Address, pace: Duration) {
 fn main() {
   system.private_file_modes()  // so that this machine's other users can't read what it saves
   options = cli.read<Options>("sorter")
+  tokens = supervisors.read_tokens()
   data: Path = options.data?.path() else "data"
   with saved_state.Store = saved_state_disk.open_in(database, data) {
-    database.upkeep().run(() => serve(options.listen, options.pace))
+    database.upkeep().run(() => serve(options.listen, options.pace, tokens))
   }
 }

@@ -7,7 +7,14 @@ import server/scenarios {
 with scenarios
 
 fn with_server(scenario: fn()) {
-  scenarios.run(main, settings: ["--listen", "127.0.0.1:8090", "--pace", "1s"], scenario)
+  scenarios.run(
+    main,
+    settings: [
+      "--listen", "127.0.0.1:8090", "--pace", "1s",
+      "SUPERVISORS=neo:neo-0123456789abcdef,mpho:mpho-0123456789abcdef",
+    ],
+    scenario,
+  )
 }
 
 // Sends a request on the named connection, which stays open. Returns the reply, which is empty if
@@ -172,5 +179,73 @@ test "a parcel that's short stays locked in, even after a restart" {
     expect send("after", "RELEASE P1")
       == "ERR locked the trays differ from the label by stones=-1 carats=-0.5989"
     expect send("after", "OPEN P2 standard 5 3").starts_with("ERR busy ")
+  })
+}
+
+// Starts the server with a sorted parcel that's one stone short.
+fn with_held_parcel(scenario: fn()) {
+  with_machine(() => {
+    expect send("setup", "OPEN P1 standard 5 3 inside=4,2.4 seed=228") == "OK seed=228"
+    wait(10s)
+    scenario()
+  })
+}
+
+fn log_in(name: Str) {
+  expect send(name, "LOGIN {name}-0123456789abcdef") == "OK supervisor={name}"
+}
+
+const sign_for_shortage = "SIGN P1 -1 -0.5989 one stone short, seal was intact"
+
+test "a supervisor who records the exact difference lets the parcel out" {
+  with_held_parcel(() => {
+    log_in("neo")
+    expect send("neo", "SIGN P1 -1 -0.6 roughly")
+      == "ERR mismatch the difference to record is stones=-1 carats=-0.5989"
+    expect send("neo", "SIGN P2 -1 -0.5989 wrong parcel").starts_with("ERR missing ")
+    expect send("sorter", "RELEASE P1").starts_with("ERR locked ")
+
+    expect send("neo", sign_for_shortage) == "OK status=signed"
+    expect send("sorter", "OPEN P2 standard 5 3").starts_with("ERR busy ")
+    expect send("sorter", "RELEASE P1") == "OK status=released"
+    expect send("neo", sign_for_shortage).starts_with("ERR released ")
+
+    report = send("sorter", "REPORT P1")
+    expect report.contains("\nsigned by=neo at=")
+    expect report.contains(" stones=-1 carats=-0.5989 reason=one stone short, seal was intact\n")
+  })
+}
+
+test "nobody else can record a difference, even while a supervisor is logged in" {
+  with_held_parcel(() => {
+    log_in("neo")
+    expect send("sorter", sign_for_shortage).starts_with("ERR denied ")
+
+    reply = write_bytes("guesser", "LOGIN neo\n{sign_for_shortage}\n", 1s)
+    expect reply.bytes() == "ERR token that isn't a supervisor's token\n"
+    expect reply.is_closed()
+    expect send("sorter", "STATUS") == "OK status=held parcel=P1 sorted=4"
+  })
+}
+
+test "when two supervisors sign and release at once, each is done once" {
+  with_held_parcel(() => {
+    names: List<Text> = ["neo", "mpho"]
+    for name in names { log_in(name) }
+    replies = simulate(only: [], () => {
+      tasks.map(names, name => (send(name, sign_for_shortage), send(name, "RELEASE P1")))
+    })
+
+    expect replies.count(reply => reply.0.starts_with("OK ")) == 1
+    expect replies.count(reply => reply.1.starts_with("OK ")) == 1
+    signer = if replies[0].0.starts_with("OK ") { names[0] } else { names[1] }
+    expect send("sorter", "REPORT P1").contains("\nsigned by={signer} ")
+  })
+}
+
+test "the server won't start without a supervisor whose name fits in a report" {
+  settings: List<Str> = [each("OTHER=1", "SUPERVISORS=", "SUPERVISORS=a b:0123456789abcdef")]
+  scenarios.run(main, autostart: false, settings: settings, () => {
+    expect scenarios.run_command("--listen 127.0.0.1:8090").exit_code == 2
   })
 }

@@ -10,7 +10,13 @@ pub type Status =
   | sorting     // There are stones in the hopper.
   | reconciled  // The trays agree with the label.
   | held        // They don't.
+  | signed      // They don't, and a supervisor has recorded the difference.
   | released    // The trays have been unlocked, and the parcel has left the machine.
+
+pub type Reason = Text
+  where 1 <= it.size <= 500 and not it.char_list().any(c => c.is_unsafe_to_print())
+
+pub data SignOff { supervisor: Name, difference: Tally, reason: Reason, at: Moment }
 
 pub type Parcel {
   pub readonly id: Name,
@@ -22,8 +28,10 @@ pub type Parcel {
   pub readonly doubles: Int = 0,
   pub readonly unsettled: Int = 0,
   pub readonly is_sorted: Bool = false,
+  pub readonly sign_off: SignOff? = none,
   pub readonly released_at: Moment? = none,
 } where trays.size == boundaries.grades.size + 1
+  claim if @sign_off is some(signed) { @is_sorted and @differs_by(signed.difference) }
   claim if @released_at is not none { @may_unlock() }
 
 pub Parcel is store.Row
@@ -98,18 +106,45 @@ pub spec fn Parcel.matches_label(self) -> Bool {
     and @label.weight - @tolerance <= @trays.sum(tray => tray.weight) <= @label.weight + @tolerance
 }
 
+pub spec fn Parcel.differs_by(self, difference: Tally) -> Bool {
+  @trays.sum(tray => tray.stones) == @label.stones + difference.stones
+    and @trays.sum(tray => tray.weight) == @label.weight + difference.weight
+}
+
 pub fn Parcel.status(self) -> Status {
-  claim (result is :reconciled) == (@is_sorted and @matches_label() and @released_at is none)
+  claim (result is :reconciled | :signed) == (@may_unlock() and @released_at is none)
+  claim if result is :reconciled { @matches_label() }
 
   if @released_at is not none { return :released }
   if not @is_sorted { return :sorting }
+  if @sign_off is not none { return :signed }
   difference = @difference()
   if difference.stones == 0 and difference.weight.abs() <= @tolerance { :reconciled } else { :held }
 }
 
 // ## Releasing
 
-pub spec fn Parcel.may_unlock(self) -> Bool { @is_sorted and @matches_label() }
+// The supervisor has to state the difference, so that nobody signs for one that they haven't seen.
+pub fn Parcel.sign(edit self, sign_off: SignOff) {
+  claim succeeds
+    == (old @is_sorted and not old @may_unlock() and old @differs_by(sign_off.difference))
+  claim identical(self, if succeeds { Parcel { ..old self, sign_off } } else { old self })
+
+  match @status() {
+    :sorting => fail Rejection.sorting
+    :reconciled | :signed => fail Rejection.cleared
+    :released => fail Rejection.released
+    :held => {
+      if sign_off.difference != @difference() { fail Rejection.mismatch(@difference()) }
+      @sign_off = sign_off
+    }
+  }
+}
+
+pub spec fn Parcel.may_unlock(self) -> Bool {
+  @is_sorted
+    and (@matches_label() or (@sign_off is some(signed) and @differs_by(signed.difference)))
+}
 
 pub fn Parcel.release(edit self, now: Moment) {
   claim succeeds == (old @may_unlock() and old @released_at is none)
@@ -119,6 +154,6 @@ pub fn Parcel.release(edit self, now: Moment) {
     :sorting => fail Rejection.sorting
     :held => fail Rejection.locked(@difference())
     :released => fail Rejection.released
-    :reconciled => @released_at = now
+    :reconciled | :signed => @released_at = now
   }
 }

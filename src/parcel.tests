@@ -41,3 +41,17 @@ test "trays that match the label mean nothing while stones are still coming" {
 }
 
 expect [1, 100, 10_000, 100_000].map(tolerance_for) == [120, 300, 2_100, 6_420]
+
+fn sign_off_for(parcel: Parcel) -> SignOff {
+  SignOff { supervisor: "neo", difference: parcel.difference(), reason: "why", at: Moment.epoch() }
+}
+
+test "only a held parcel can be signed for, and only once" {
+  var unfinished = parcel_with([carat])
+  var whole = sorted_parcel([carat, carat])
+  var short = sorted_parcel([carat])
+  expect unfinished.sign(sign_off_for(unfinished)) fails :sorting
+  expect whole.sign(sign_off_for(whole)) fails :cleared
+  short.sign(sign_off_for(short))
+  expect short.sign(sign_off_for(short)) fails :cleared
+}

@@ -1,10 +1,11 @@
 // Parses a line into a request. README.md lists the commands.
 import ./grading { Band, Boundaries, Grade }
 import ./hopper
+import ./parcel { Reason }
 import ./rejection { Rejection }
 import ./units { Name, Tally, Weight }
 
-pub type Request = query(Query) | command(Command)
+pub type Request = query(Query) | command(Command) | log_in(token: Text)
 
 pub type Query =
   | grades(boundaries: Name)
@@ -12,7 +13,11 @@ pub type Query =
   | poll(parcel: Name, after: Int)
   | report(parcel: Name)
 
-pub type Command = load(Boundaries) | open(Opening) | release(parcel: Name)
+pub type Command =
+  | load(Boundaries)
+  | open(Opening)
+  | sign(parcel: Name, difference: Tally, reason: Reason)
+  | release(parcel: Name)
 
 // `contents` is what the sealed parcel really holds, and `seed` chooses its made-up stones.
 pub data Opening { id: Name, boundaries: Name, label: Tally, contents: Tally, seed: Int? = none }
@@ -29,6 +34,9 @@ pub fn parse(line: [u8]) -> Request {
     ["POLL", id] => :query(:poll(parse_name(id), 0))
     ["POLL", id, after] => :query(:poll(parse_name(id), parse_number(after)))
     ["REPORT", id] => :query(:report(parse_name(id)))
+    ["LOGIN", token] => :log_in(token)
+    ["SIGN", id, stones, carats, _, ..] =>
+      :command(:sign(parse_name(id), parse_tally(stones, carats), parse_reason(words[4..])))
     ["RELEASE", id] => :command(:release(parse_name(id)))
     [word, ..] if usage(word) is some(form) => fail Rejection.usage(form)
     else => fail Rejection.unknown
@@ -42,6 +50,8 @@ table usage(command: Str) -> Str? {
   "STATUS"  => "STATUS"
   "POLL"    => "POLL parcel [after]"
   "REPORT"  => "REPORT parcel"
+  "LOGIN"   => "LOGIN token"
+  "SIGN"    => "SIGN parcel stones carats reason ..."
   "RELEASE" => "RELEASE parcel"
   else      => none
 }
@@ -86,6 +96,11 @@ fn parse_opening(id: Str, boundaries: Str, label: Tally, options: [Str]) -> Open
   }
 
   opening
+}
+
+fn parse_reason(words: [Str]) -> Reason {
+  Reason.of(words.join(" "))
+    else fail Rejection.invalid("a reason is up to 500 bytes of printable text")
 }
 
 // ## Grades

@@ -51,3 +51,10 @@ test "a parcel that the machine can't take is refused" {
   )
   expect refusal("OPEN P1 std {rest}").starts_with("ERR invalid ")
 }
+
+test "a difference needs a reason, which can't forge a line of the report" {
+  expect refusal("SIGN P1 +1 0.5 Letlapa le le oketsegileng, é") == "accepted"
+  expect refusal("SIGN P1 1 0.5").starts_with("ERR usage SIGN ")
+  expect refusal("SIGN P1 1 0.5 {"x".repeat(501)}").starts_with("ERR invalid a reason ")
+  expect refusal("SIGN P1 1 0.5 a\u{1b}[2K").starts_with("ERR invalid a reason ")
+}

@@ -2,7 +2,7 @@
 import ./grading { Grade }
 import ./inspection { Inspected }
 import ./machine { StoneRecord }
-import ./parcel { Parcel }
+import ./parcel { Parcel, SignOff }
 import ./protocol { Query }
 import ./state { State }
 import ./units { amounts, carats, Measurement }
@@ -60,6 +60,10 @@ fn reconciliation(parcel: Parcel) -> List<Text> {
     "run boundaries={parcel.boundaries.name} remeasured={parcel.remeasured}"
       + " doubles={parcel.doubles} unsettled={parcel.unsettled}"
   )
+  if parcel.sign_off is some(SignOff { supervisor, difference, reason, at }) {
+    lines.push("signed by={supervisor} at={at} {amounts(difference)} reason={reason}")
+  }
+
   if parcel.released_at is some(at) { lines.push("released at={at}") }
   lines
 }

@@ -13,6 +13,11 @@ pub type Rejection =
   | sorting
   | locked(difference: Tally)
   | released
+  | token
+  | throttled
+  | denied
+  | cleared
+  | mismatch(difference: Tally)
 
 // The first word is for programs, and the rest is for people.
 pub fn Rejection.reply(self) -> Text {
@@ -29,5 +34,13 @@ pub fn Rejection.reply(self) -> Text {
     :sorting => "ERR sorting there are still stones in the hopper"
     :locked(difference) => "ERR locked the trays differ from the label by {amounts(difference)}"
     :released => "ERR released the parcel has left the machine"
+    :token => "ERR token that isn't a supervisor's token"
+    :throttled => "ERR throttled too many wrong tokens have come from this address"
+    :denied => "ERR denied only a supervisor who has logged in may do that"
+    :cleared => "ERR cleared the parcel can already be released"
+    :mismatch(difference) => "ERR mismatch the difference to record is {amounts(difference)}"
   }
 }
+
+// A caller who is guessing tokens, or speaking another protocol, gets no further lines run.
+pub fn Rejection.ends_connection(self) -> Bool { self is :unknown | :token | :throttled }

@@ -5,8 +5,9 @@ import server/store
 import ./grading { Boundaries }
 import ./hopper { Hopper }
 import ./machine { Machine, StoneRecord }
-import ./parcel { Parcel }
+import ./parcel { Parcel, Reason, SignOff }
 import ./rejection { Rejection }
+import ./supervisors { Supervisor }
 import ./units { Name, Tally }
 
 pub type State {
@@ -70,6 +71,18 @@ pub fn State.feed(edit self) {
     id = @machine.parcel?.id else panic("the stone came from a parcel")
     @stones.insert((id, stone.number), stone)
   }
+}
+
+pub fn State.sign(
+  edit self,
+  id: Name,
+  by: Supervisor,
+  difference: Tally,
+  reason: Reason,
+  now: Moment,
+) {
+  if @released.has(id) { fail Rejection.released }
+  @machine.sign(id, SignOff { supervisor: by.name, difference, reason, at: now })
 }
 
 pub fn State.release(edit self, id: Name, now: Moment) {

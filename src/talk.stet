@@ -2,6 +2,7 @@
 // what's on disk.
 import error
 import net
+import server/config
 import server/listener
 import server/rules
 import server/store
@@ -10,6 +11,7 @@ import ./protocol
 import ./queries
 import ./rejection { Rejection }
 import ./state { database }
+import ./supervisors { Supervisor }
 
 const max_line_size = 8_192  // This has room for the most grades, with the longest names.
 
@@ -20,14 +22,15 @@ pub const options: listener.Options = listener.Options {
   files_per_connection: 0,
 }
 
-pub fn handle_connection(edit connection: listener.Connection) {
+pub fn handle_connection(edit connection: listener.Connection, tokens: config.Tokens) {
+  var supervisor: Supervisor? = none
   loop {
     connection.mark_idle()  // A shutdown doesn't wait for a connection that is between requests.
     line = connection.read_line(max_line_size)
-    reply = respond(line) catch e {
+    reply = respond(line, connection.socket, tokens, edit supervisor) catch e {
       match e {
-        // The client may be speaking another protocol, so its later lines mustn't run as commands.
-        Rejection(:unknown) => return connection.send("{Rejection.unknown.reply()}\n")
+        Rejection(reason) if reason.ends_connection() =>
+          return connection.send("{reason.reply()}\n")
         Rejection(reason) => reason.reply()
         error.Error(failure) => {
           Log.line("can't reach the records: {failure}")
@@ -40,11 +43,24 @@ pub fn handle_connection(edit connection: listener.Connection) {
   }
 }
 
-fn respond(line: [u8]) -> Text {
+fn respond(
+  line: [u8],
+  socket: net.Conn,
+  tokens: config.Tokens,
+  edit supervisor: Supervisor?,
+) -> Text {
   match protocol.parse(line) {
     :query(query) => store.read_state(database.state(), state => queries.run(state, query))
-    :command(command) =>
-      database.change(rules.no_caller(), (state, tx) => commands.run(edit state, command, tx.now))
+    :command(command) => database.change(
+      rules.no_caller(),
+      (state, tx) => commands.run(edit state, command, supervisor, tx.now),
+    )
+    :log_in(token) => {
+      known = supervisors.log_in(socket, token, tokens)
+      reply = "OK supervisor={known.name}"
+      supervisor = known
+      reply
+    }
   }
 }
 

@@ -1,0 +1,31 @@
+// Who may record a difference.
+import net
+import server/auth_throttle
+import server/config
+import ./rejection { Rejection }
+import ./units { Name }
+
+// Only `log_in` can make one. Tokens are fixed at startup, so it's good for a whole connection.
+pub check Supervisor { pub name: Name }
+
+// Without a supervisor, the first parcel that didn't reconcile could never leave.
+pub fn read_tokens() -> config.Tokens {
+  tokens = config.tokens_from_env("SUPERVISORS")
+  names = tokens.names()
+  if names.is_empty() or names.any(name => Name.of(name) is none) {
+    fail config.exit_error(
+      2,
+      "SUPERVISORS needs name:token pairs, with names of 1 to 32 letters, digits and - _ . /",
+    )
+  }
+
+  tokens
+}
+
+pub fn log_in(socket: net.Conn, token: Str, tokens: config.Tokens) -> Supervisor {
+  match auth_throttle.verify_token_text(socket, token, tokens) {
+    :valid(name) => Supervisor { name: Name.of(name) else panic("names are checked at startup") }
+    :invalid => fail Rejection.token
+    :try_later => fail Rejection.throttled
+  }
+}
