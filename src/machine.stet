@@ -65,6 +65,13 @@ pub fn Machine.is_sorting(self) -> Bool { not @hopper.is_empty() }
 pub fn Machine.feed(edit self) -> StoneRecord? {
   require @is_sorting()
 
+  // The trays gain one stone if there's a record of it. Otherwise nothing has moved.
+  claim old @parcel is some(before) and @parcel is some(after) and match result {
+    some(record) => record.number == after.trays.sum(tray => tray.stones)
+      and record.number == before.trays.sum(tray => tray.stones) + 1
+    none => after.trays == before.trays and @hopper.left == old @hopper.left
+  }
+
   edit parcel = @parcel else panic("the stones in the hopper belong to a parcel")
   load = @hopper.feed()
   var rng = random.new(load.noise_seed)

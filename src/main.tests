@@ -77,35 +77,40 @@ test "an opened parcel is sorted at the machine's pace" {
   })
 }
 
+// This seed has a double feed, and a stone that's still borderline on its second pass.
+const stones_of_seed_228 = """
+  OK lines=4 status=reconciled parcel=P1 sorted=4
+  stone 1 tray=tinted carats=0.7851+-0.0010 color=740+-10 passes=1
+  stone 2 tray=tinted carats=0.5880+-0.0010 color=463+-10 passes=1
+  stone 3 tray=review carats=0.6014+-0.0005 color=397+-3 passes=2
+  stone 4 tray=small carats=0.4266+-0.0014 color=900+-10 passes=1
+  """
+
+const report_of_seed_228 = """
+  OK lines=8 status=reconciled parcel=P1 sorted=4
+  tray small stones=1 carats=0.4266
+  tray white stones=0 carats=0.0000
+  tray tinted stones=2 carats=1.3731
+  tray review stones=1 carats=0.6014
+  total stones=4 carats=2.4011
+  label stones=4 carats=2.4000
+  difference stones=0 carats=0.0011 tolerance=0.0140
+  run boundaries=standard remeasured=1 doubles=1 unsettled=0
+  """
+
 test "results can be polled in parts, and the report accounts for every tray" {
   with_machine(() => {
     expect send("sorter", "POLL P1").starts_with("ERR missing ")
     expect send("sorter", "OPEN P1 standard 4 2.4 seed=228") == "OK seed=228"
     expect send("sorter", "POLL P1") == "OK lines=0 status=sorting parcel=P1 sorted=0"
     wait(20s)
-    expect send("sorter", "POLL P1") == """
-      OK lines=4 status=reconciled parcel=P1 sorted=4
-      stone 1 tray=tinted carats=0.7851+-0.0010 color=740+-10 passes=1
-      stone 2 tray=tinted carats=0.5880+-0.0010 color=463+-10 passes=1
-      stone 3 tray=review carats=0.6014+-0.0005 color=397+-3 passes=2
-      stone 4 tray=small carats=0.4266+-0.0014 color=900+-10 passes=1
-      """
+    expect send("sorter", "POLL P1") == stones_of_seed_228
     expect send("sorter", "POLL P1 3") == """
       OK lines=1 status=reconciled parcel=P1 sorted=4
       stone 4 tray=small carats=0.4266+-0.0014 color=900+-10 passes=1
       """
     expect send("sorter", "POLL P1 4") == "OK lines=0 status=reconciled parcel=P1 sorted=4"
-    expect send("sorter", "REPORT P1") == """
-      OK lines=8 status=reconciled parcel=P1 sorted=4
-      tray small stones=1 carats=0.4266
-      tray white stones=0 carats=0.0000
-      tray tinted stones=2 carats=1.3731
-      tray review stones=1 carats=0.6014
-      total stones=4 carats=2.4011
-      label stones=4 carats=2.4000
-      difference stones=0 carats=0.0011 tolerance=0.0140
-      run boundaries=standard remeasured=1 doubles=1 unsettled=0
-      """
+    expect send("sorter", "REPORT P1") == report_of_seed_228
   })
 }
 
@@ -247,5 +252,43 @@ test "the server won't start without a supervisor whose name fits in a report" {
   settings: List<Str> = [each("OTHER=1", "SUPERVISORS=", "SUPERVISORS=a b:0123456789abcdef")]
   scenarios.run(main, autostart: false, settings: settings, () => {
     expect scenarios.run_command("--listen 127.0.0.1:8090").exit_code == 2
+  })
+}
+
+// Each of these runs many times, with a different fault inside `simulate`: a crash, a power loss, a
+// full disk or a failed sync, at each write in turn.
+
+test "whatever fails during sorting, each stone is counted once" {
+  set_time_limit(120s)
+  with_machine(() => {
+    open = "OPEN P1 standard 4 2.4 seed=228"
+    reply = simulate(() => {
+      opened = send("sorter", open)
+      wait(6s)
+      opened
+    })
+
+    // A confirmed parcel is still there, and an unconfirmed one can safely be opened again.
+    retry = send("retry", open)
+    expect retry == "ERR busy P1 is in the machine" or (retry == "OK seed=228" and reply != retry)
+    wait(20s)
+    expect send("reader", "POLL P1") == stones_of_seed_228
+    expect send("reader", "REPORT P1") == report_of_seed_228
+  })
+}
+
+test "whatever fails, a short parcel never leaves without its signature" {
+  set_time_limit(120s)
+  with_held_parcel(() => {
+    log_in("neo")
+    (signed, released) =
+      simulate(() => (send("neo", sign_for_shortage), send("sorter", "RELEASE P1")))
+
+    report = send("reader", "REPORT P1")
+    (has_signature, has_left) =
+      (report.contains("\nsigned by=neo "), report.contains("\nreleased at="))
+    expect has_signature or not (has_left or signed == "OK status=signed")
+    expect has_left or released != "OK status=released"
+    expect has_left == (send("reader", "STATUS") == "OK status=empty")
   })
 }
