@@ -249,7 +249,9 @@ test "when two supervisors sign and release at once, each is done once" {
 }
 
 test "the server won't start without a supervisor whose name fits in a report" {
-  settings: List<Str> = [each("OTHER=1", "SUPERVISORS=", "SUPERVISORS=a b:0123456789abcdef")]
+  settings: List<Str> = [
+    each("OTHER=1", "SUPERVISORS=", "SUPERVISORS=\{}", "SUPERVISORS=a b:0123456789abcdef"),
+  ]
   scenarios.run(main, autostart: false, settings: settings, () => {
     expect scenarios.run_command("--listen 127.0.0.1:8090").exit_code == 2
   })
