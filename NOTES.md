@@ -16,3 +16,18 @@
 4. A stone whose measurement could belong to two grades goes to hand review, and no other does.
 5. Boundaries with a gap or an overlap are never accepted.
 6. What's on record about a stone or a released parcel never changes.
+
+## Other rules
+- Names are 1 to 32 letters, digits and `- _ . /`, and case matters. No grade can be named `review`.
+- The name of a parcel or of a set of boundaries is never reused. To change boundaries, load them
+  under a new name.
+- Carats have up to four decimals, and a number with more is refused, not rounded. A color is a whole
+  number, from 0 for colorless.
+- A borderline stone gets one more pass, which is slower to settle and more exact, and which replaces
+  the first.
+- Two stones are told from one by a shadow that's too long for their weight. They go back to the
+  hopper uncounted, and the next feed takes only one. So does a load on which the balance won't settle.
+- A parcel can't be abandoned partway, and even one that reconciles stays inside until it's released.
+- A difference is recorded once, only for a held parcel, and with a reason of up to 500 bytes.
+- If a stone can't be recorded, sorting pauses and is tried again every five seconds.
+- Records are never removed.
