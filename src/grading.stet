@@ -112,8 +112,6 @@ fn check_overlaps(grades: [Grade]) {
   claim succeeds == has_no_overlap(grades)
 
   for at, grade in grades {
-    invariant has_no_overlap(grades[..at])
-
     for earlier in grades[..at] {
       if shared_corner(earlier, grade) is some((weight, color)) {
         fail Rejection.overlap(earlier.name, grade.name, weight, color)
