@@ -15,6 +15,7 @@ pub data StoneRecord { number: Int, tray: Name, inspected: Inspected }
 pub type Machine { pub readonly parcel: Parcel? = none, hopper: Hopper = Hopper(Tally {}, 0) }
   // A parcel isn't sorted until its last stone has left the hopper, so none is left for the next.
   claim (@hopper.left.stones > 0) == (@parcel is some(inside) and not inside.is_sorted)
+  claim if @parcel is some(inside) { inside.released_at is none }
   // Nothing displaces a parcel or changes its terms, and it leaves only when its trays may unlock.
   claim every method {
     if old @parcel is some(was) {
@@ -102,8 +103,7 @@ pub fn Machine.sign(edit self, id: Name, sign_off: SignOff) {
 
 // Unlocks the trays and empties the machine. Returns the parcel's final account.
 pub fn Machine.release(edit self, id: Name, now: Moment) -> Parcel {
-  claim succeeds
-    == (old @parcel is some(was) and was.id == id and was.may_unlock() and was.released_at is none)
+  claim succeeds == (old @parcel is some(was) and was.id == id and was.may_unlock())
   claim if succeeds {
     @parcel is none and result.id == id and result.released_at == now
   }
