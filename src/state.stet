@@ -13,8 +13,8 @@ import ./units { Name, Tally }
 pub type State {
   pub readonly machine: Machine = Machine(),
   boundaries: store.Table<Name, Boundaries, store.OnDisk> = store.Table(),
-  // by parcel and number
   released: store.Table<Name, Parcel, store.OnDisk> = store.Table(),
+  // A stone is found by its parcel and its number.
   stones: store.Table<(Name, Int), StoneRecord, store.OnDisk> = store.Table(),
 }
 
