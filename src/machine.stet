@@ -5,14 +5,17 @@ import ./grading { Boundaries }
 import ./hopper { Hopper }
 import ./inspection { Inspected }
 import ./instruments
-import ./parcel { Parcel, SignOff }
+import ./parcel { is_tolerance_for, Parcel, SignOff }
 import ./rejection { Rejection }
 import ./units { Name, Tally }
 
 // What became of one stone. A parcel's stones are numbered from 1.
 pub data StoneRecord { number: Int, tray: Name, inspected: Inspected }
 
-pub type Machine { pub readonly parcel: Parcel? = none, hopper: Hopper = Hopper(Tally {}, 0) }
+pub type Machine {
+  pub readonly parcel: Parcel? = none,
+  pub readonly hopper: Hopper = Hopper(Tally {}, 0),
+}
   // A parcel isn't sorted until its last stone has left the hopper, so none is left for the next.
   claim (@hopper.left.stones > 0) == (@parcel is some(inside) and not inside.is_sorted)
   claim if @parcel is some(inside) { inside.released_at is none }
@@ -26,6 +29,12 @@ pub type Machine { pub readonly parcel: Parcel? = none, hopper: Hopper = Hopper(
           and now.boundaries == was.boundaries
         none => was.may_unlock()
       }
+    }
+  }
+  // A signature stays as it was recorded, and so do the trays that it's for.
+  claim every method {
+    if old @parcel is some(was) and was.sign_off is not none and @parcel is some(now) {
+      now.sign_off == was.sign_off and now.trays == was.trays
     }
   }
 
@@ -43,13 +52,19 @@ pub fn Machine.open(
 ) {
   require label.stones >= 1
 
-  // A parcel only goes into an empty machine, and starts with empty trays.
+  // A parcel only goes into an empty machine.
   claim succeeds == (old @parcel is none)
   claim if fails { identical(self, old self) }
+
+  // It's the parcel that was asked for, with empty trays and no signature.
+  claim if succeeds { identical(@hopper, old poured) }
   claim if succeeds {
     @parcel is some(opened)
       and opened.id == id
       and opened.label == label
+      and opened.boundaries == boundaries
+      and is_tolerance_for(label.stones, opened.tolerance)
+      and opened.sign_off is none
       and every tray in opened.trays { tray.stones == 0 and tray.weight == 0 }
   }
 
@@ -96,6 +111,14 @@ pub fn Machine.feed(edit self) -> StoneRecord? {
 }
 
 pub fn Machine.sign(edit self, id: Name, sign_off: SignOff) {
+  // Just a held parcel can be signed for, with its exact difference.
+  claim succeeds == (old @parcel is some(was) and was.id == id and was.awaits(sign_off.difference))
+  claim if succeeds { @parcel is some(signed) and signed.sign_off == sign_off }
+  claim if fails { identical(self, old self) }
+
+  // Signing moves no stone.
+  claim @parcel?.trays == old @parcel?.trays and identical(@hopper, old @hopper)
+
   var parcel = @parcel_named(id)
   parcel.sign(sign_off)
   @parcel = parcel
@@ -107,6 +130,12 @@ pub fn Machine.release(edit self, id: Name, now: Moment) -> Parcel {
   claim if succeeds {
     @parcel is none and result.id == id and result.released_at == now
   }
+
+  claim if succeeds {
+    old @parcel is some(was) and result.trays == was.trays and result.sign_off == was.sign_off
+  }
+
+  claim if fails { identical(self, old self) }
 
   var parcel = @parcel_named(id)
   parcel.release(now)

@@ -47,7 +47,17 @@ pub fn Parcel.new(id: Name, label: Tally, boundaries: Boundaries) -> Parcel {
 
 // This allows for a label that's rounded to 0.01 ct, and for the balance's errors. Those mostly
 // cancel out, so they grow with the square root of the count.
-fn tolerance_for(stones: Int) -> Weight { carat / 100 + carat / 500 * stones.isqrt() }
+fn tolerance_for(stones: Int) -> Weight {
+  claim is_tolerance_for(stones, result)
+
+  carat / 100 + carat / 500 * stones.isqrt()
+}
+
+// Whether this is 0.01 ct, plus 0.002 ct times the square root of the count, rounded down.
+pub spec fn is_tolerance_for(stones: Int, tolerance: Int) -> Bool {
+  root = (tolerance - 100) / 20
+  tolerance == 100 + 20 * root and root * root <= stones < (root + 1) * (root + 1)
+}
 
 // ## Sorting
 
@@ -124,10 +134,14 @@ pub fn Parcel.status(self) -> Status {
 
 // ## Releasing
 
+// Whether the parcel is held until a supervisor records this difference.
+pub spec fn Parcel.awaits(self, difference: Tally) -> Bool {
+  @is_sorted and not @may_unlock() and @differs_by(difference)
+}
+
 // The supervisor has to state the difference, so that nobody signs for one that they haven't seen.
 pub fn Parcel.sign(edit self, sign_off: SignOff) {
-  claim succeeds
-    == (old @is_sorted and not old @may_unlock() and old @differs_by(sign_off.difference))
+  claim succeeds == old @awaits(sign_off.difference)
   claim identical(self, if succeeds { Parcel { ..old self, sign_off } } else { old self })
 
   match @status() {
