@@ -1,5 +1,5 @@
 // Turns the samples from a swinging pan into a weight.
-import ./units { Reading, Weight }
+import ./units { could_be, Reading, Weight }
 
 // The pan swings to and fro once in this many samples.
 pub const samples_per_swing = 4
@@ -11,12 +11,26 @@ pub const noise: Weight = 2
 // a swing won't do, since the pan also looks still as it turns.
 pub data Stillness { swings: Int, max_spread: Weight } where swings >= 1
 
+// Whether samples that are half a swing apart lie on either side of this weight, but for noise.
+pub spec fn swings_about(samples: [Weight], weight: Int) -> Bool {
+  every at in 2..samples.size {
+    min(samples[at - 2], samples[at]) - noise <= weight <= max(samples[at - 2], samples[at]) + noise
+  }
+}
+
 // Returns none if the pan never settles.
 pub fn settle(samples: [Weight], stillness: Stillness) -> Reading? {
+  claim if result is some(reading) {
+    reading.uncertainty <= (stillness.max_spread + 1) / 2 + noise and every weight: Int {
+      if swings_about(samples, weight) { could_be(reading, weight) }
+    }
+  }
+
   size = stillness.swings * samples_per_swing
   for end in size..=samples.size {
     window = samples[end - size..end].sorted()
     (low, high) = (window[0], window[size - 1])
+    prove low <= samples[end - 3] <= high and low <= samples[end - 1] <= high
     if high - low <= stillness.max_spread { return reading_between(low, high) }
   }
 

@@ -1,7 +1,7 @@
 // Grading boundaries. Each grade is a rectangle, with weight on one side and color on the other.
 import server/store
 import ./rejection { Rejection }
-import ./units { Color, color_range, Measurement, Name, Reading, Weight, weight_range }
+import ./units { Color, color_range, could_be, Measurement, Name, Weight, weight_range }
 
 const max_grades = 64
 
@@ -65,10 +65,6 @@ pub spec fn surely_belongs(grade: Grade, measured: Measurement) -> Bool {
       belongs(grade, weight, color)
     }
   }
-}
-
-spec fn could_be(reading: Reading, value: Int) -> Bool {
-  -reading.uncertainty <= value - reading.value <= reading.uncertainty
 }
 
 // Returns the position of the stone's grade, or none if the stone is borderline.

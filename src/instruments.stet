@@ -1,9 +1,9 @@
 // Plays the balance, the color sensor and the light gate, with their errors.
 import math { tau }
 import random
-import ./balance { Stillness }
+import ./balance { Stillness, swings_about }
 import ./hopper { Load }
-import ./units { Measurement, Reading, Weight }
+import ./units { could_be, Measurement, Reading, Weight }
 
 // Every load gets a quick pass. A careful one waits longer, and is more exact.
 pub table Pass | swings: Int | max_spread: Weight | color_uncertainty: Size {
@@ -23,6 +23,14 @@ pub fn shadow(load: Load) -> Int { load.stones.sum(stone => stone.length) }
 
 // Returns none if the balance doesn't settle.
 pub fn measure(load: Load, pass: Pass, edit rng: random.Rng) -> Measurement? {
+  // The truth is within each reading's uncertainty, and that's small.
+  claim if result is some(Measurement { weight, color }) {
+    could_be(weight, load.stones.sum(stone => stone.weight))
+      and (load.stones.size != 1 or could_be(color, load.stones[0].color))
+      and weight.uncertainty <= (if pass is :quick { 17 } else { 5 })
+      and color.uncertainty <= (if pass is :quick { 10 } else { 3 })
+  }
+
   samples = pan_samples(load.stones.sum(stone => stone.weight), edit rng)
   weight =
     try balance.settle(samples, Stillness { swings: pass.swings, max_spread: pass.max_spread })
@@ -36,13 +44,37 @@ pub fn measure(load: Load, pass: Pass, edit rng: random.Rng) -> Measurement? {
 }
 
 fn pan_samples(weight: Weight, edit rng: random.Rng) -> List<Weight> {
+  claim swings_about(result, weight)
+
   first_swing = F64(weight) / 20.0 + 200.0
   lasting_swing = if rng.chance(draft_chance) { draft_swing } else { 0.0 }
   phase = tau * rng.float()
-  List.filled_by(samples_per_weighing, at => {
-    angle = phase + tau * F64(at) / F64(balance.samples_per_swing)
-    swing = (first_swing * damping.powi(at) + lasting_swing) * angle.cos()
-    offset = swing.round().to_int() else panic("a swing is a small part of the balance's range")
-    weight + offset + rng.between(-balance.noise, balance.noise)
-  })
+
+  // Where the pan is at a swing's first two samples. The other two mirror them.
+  positions = [phase.cos(), (phase + tau / F64(balance.samples_per_swing)).cos()]
+  var is_above = positions[0] > 0.0, is_next_above = positions[1] > 0.0
+  var samples = List<Weight>()
+  for at in 0..samples_per_weighing {
+    invariant samples.size == at and swings_about(samples, weight)
+    invariant at < 2 or is_on_side(samples[at - 2], weight, not is_above)
+    invariant at < 1 or is_on_side(samples[at - 1], weight, not is_next_above)
+
+    swing = (first_swing * damping.powi(at) + lasting_swing) * positions[at % 2].abs()
+    samples.push(pan_sample(weight, swing, is_above, edit rng))
+    is_above = replace(edit is_next_above, not is_above)
+  }
+
+  samples
+}
+
+fn pan_sample(weight: Weight, swing: F64, is_above: Bool, edit rng: random.Rng) -> Weight {
+  claim is_on_side(result, weight, is_above)
+
+  offset = swing.round().to_int(low: 0) else panic("a swing is a small part of the balance's range")
+  noise = rng.between(-balance.noise, balance.noise)
+  if is_above { weight + offset + noise } else { weight - offset + noise }
+}
+
+spec fn is_on_side(sample: Int, weight: Int, is_above: Bool) -> Bool {
+  if is_above { sample >= weight - balance.noise } else { sample <= weight + balance.noise }
 }

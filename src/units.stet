@@ -14,6 +14,10 @@ pub const color_range = 1_000
 // The true value is no further than `uncertainty` from `value`.
 pub data Reading { value: Int, uncertainty: Size }
 
+pub spec fn could_be(reading: Reading, value: Int) -> Bool {
+  -reading.uncertainty <= value - reading.value <= reading.uncertainty
+}
+
 pub data Measurement { weight: Reading, color: Reading }
 
 // A number of stones and their total weight, or the difference between two of those.
