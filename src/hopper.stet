@@ -16,10 +16,27 @@ pub const one_carat_length = 4_770
 
 // What a stone is really like, with its length in micrometers. The machine only sees this through
 // its instruments.
-pub data Stone { weight: Weight, color: Color, length: Int }
+pub data Stone { weight: Weight, color: Color, length: Int } where has_stone_shape(weight, length)
+
+// Whether a stone of this shape would be 4.5 to 5.5 mm long at one carat. Telling two stones from
+// one relies on it. A length comes from a cube root, which proofs can't follow, so this is checked
+// as each stone is made.
+fn has_stone_shape(weight: Weight, length: Int) -> Bool {
+  lightest <= weight <= heaviest
+    and 0 < length <= 20_000
+    and 4_500.pow(3) * weight <= length * length * length * carat <= 5_500.pow(3) * weight
+}
 
 // What drops onto the pan in one feed, and a seed for the instruments' errors in measuring it.
 pub data Load { stones: List<Stone>, noise_seed: u64 }
+
+// Whether this is one stone, or two of which neither has over ten times the other's weight.
+pub spec fn Load.is_sieved(self) -> Bool {
+  @stones.size == 1
+    or (@stones.size == 2
+      and @stones[0].weight <= 10 * @stones[1].weight
+      and @stones[1].weight <= 10 * @stones[0].weight)
+}
 
 pub fn can_hold(contents: Tally) -> Bool {
   0 <= contents.stones <= max_stones
@@ -46,15 +63,18 @@ pub fn Hopper.is_empty(self) -> Bool { @left.stones == 0 }
 // Drops the next stone, and now and then the one behind it too.
 pub fn Hopper.feed(edit self) -> Load {
   require not @is_empty()
-  claim 1 <= result.stones.size <= 2
+  claim result.is_sieved()
   claim @left.stones + result.stones.size == old @left.stones
   claim @left.weight + result.stones.sum(stone => stone.weight) == old @left.weight
 
   // Feeds use the seed's odd streams, and stones use the even ones.
   var rng = random.stream(@seed, 2 * @feeds + 1)
+  spec at_first = @left
   var stones: List<Stone> = [@take_stone()]
   if not @is_empty() and not @is_slowed and rng.chance(double_feed_chance) {
+    spec at_second = @left
     stones.push(@take_stone())
+    proof neighbors_are_alike(at_first, at_second, stones[0].weight, stones[1].weight)
   }
 
   @feeds += 1
@@ -73,6 +93,9 @@ pub fn Hopper.put_back(edit self, load: Load) {
 }
 
 fn Hopper.take_stone(edit self) -> Stone {
+  claim @left.stones == old @left.stones - 1 and @left.weight == old @left.weight - result.weight
+  claim is_near_average(result.weight, old @left)
+
   var rng = random.stream(@seed, 2 * @left.stones)
 
   // A parcel has been sieved, so its stones are of a similar size. Each also has to leave a weight
@@ -91,5 +114,28 @@ fn Hopper.take_stone(edit self) -> Stone {
     weight,
     color: rng.between(10, 490) + rng.between(10, 490),  // Middling tints are the most common.
     length: length.to_int() else panic("a stone's weight is within the balance's range"),
+  }
+}
+
+spec fn is_near_average(weight: Int, all: Tally) -> Bool {
+  all.stones > 0 and all.weight / all.stones * 3 / 10 <= weight <= all.weight / all.stones * 17 / 10
+}
+
+// Taking one stone can't move the average far, so the next is of a similar weight.
+proof fn neighbors_are_alike(before: Tally, after: Tally, first: Int, second: Int) {
+  require after.stones == before.stones - 1, after.weight == before.weight - first
+  require is_near_average(first, before), is_near_average(second, after)
+  require first >= lightest, second >= lightest, after.stones > 1 or second == after.weight
+  claim first <= 10 * second and second <= 10 * first
+
+  spec average = before.weight / before.stones
+  spec next_average = after.weight / after.stones
+  if after.stones > 1 {
+    prove average * before.stones <= before.weight < (average + 1) * before.stones
+    prove next_average * after.stones <= after.weight < (next_average + 1) * after.stones
+    prove (next_average - average - 1) * after.stones < average + 1 - first
+    prove (average - next_average - 1) * after.stones < first - average
+    prove 20 * (next_average - average - 2) <= 7 * average
+    prove 20 * (average - next_average - 1) <= 7 * average
   }
 }

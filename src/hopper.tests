@@ -20,6 +20,14 @@ test "the stones add up to the contents, even at the machine's limits" (seed: In
   expect stones.all(stone => lightest <= stone.weight <= heaviest)
 }
 
+// A stone of another shape would panic as it's made, and jam the machine.
+test "stones of any weight have the shape that the proofs rely on" (seed: Int) {
+  for weight in lightest..=heaviest by 1_999 {
+    stone = all_stones(Tally { stones: 1, weight }, seed)[0]
+    expect has_stone_shape(stone.weight, stone.length)
+  }
+}
+
 test "a seed makes the same stones, whether or not some are put back" (seed: Int) {
   contents = Tally { stones: 100, weight: 80 * carat }
   expect all_stones(contents, seed, returns_doubles: true) == all_stones(contents, seed)

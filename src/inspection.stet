@@ -1,8 +1,9 @@
 // Decides what to do with the load on the pan, from what the instruments say about it.
-import ./grading { Boundaries }
-import ./hopper
+import random
+import ./grading { Boundaries, surely_belongs }
+import ./hopper { Load, Stone }
 import ./instruments { Pass }
-import ./units { carat, Measurement, Weight }
+import ./units { carat, could_be, Measurement, Weight }
 
 // No single stone is this long, as a percentage of a round one of the same weight.
 const double_length_percent = 125
@@ -14,8 +15,36 @@ pub type Misfeed = double | unsettled
 
 pub type Finding = single(Inspected) | misfeed(Misfeed)
 
+// Takes a load past the instruments.
+pub fn inspect_load(boundaries: Boundaries, load: Load) -> Finding {
+  proved require load.is_sieved()
+
+  // Two stones are never taken for one, nor one for two.
+  claim if result is :single(_) { load.stones.size == 1 }
+  claim if result is :misfeed(:double) { load.stones.size == 2 }
+
+  // What's recorded about a stone is true of it.
+  claim if result is :single(Inspected { measured, .. }) {
+    every stone in load.stones {
+      could_be(measured.weight, stone.weight) and could_be(measured.color, stone.color)
+    }
+  }
+
+  // No stone is left borderline without a second pass.
+  claim if result is :single(Inspected { measured, was_remeasured: false }) {
+    any grade in boundaries.grades { surely_belongs(grade, measured) }
+  }
+
+  prove if load.stones.size == 2 { is_long_pair(load.stones[0], load.stones[1]) } by {
+    pairs_are_long(load.stones[0], load.stones[1])
+  }
+
+  var rng = random.new(load.noise_seed)
+  inspect(boundaries, instruments.shadow(load), pass => instruments.measure(load, pass, edit rng))
+}
+
 // `measure` returns none if the balance doesn't settle.
-pub fn inspect(boundaries: Boundaries, shadow: Int, measure: fn(Pass) -> Measurement?) -> Finding {
+fn inspect(boundaries: Boundaries, shadow: Int, measure: fn(Pass) -> Measurement?) -> Finding {
   quick = measure(:quick) else return :misfeed(:unsettled)
   if is_double(shadow, quick.weight.value) { return :misfeed(:double) }
   if boundaries.grade_of(quick) is not none {
@@ -29,6 +58,38 @@ pub fn inspect(boundaries: Boundaries, shadow: Int, measure: fn(Pass) -> Measure
 // Two stones cast a longer shadow than one stone of their total weight. A stone's weight goes with
 // the cube of its length.
 fn is_double(shadow: Int, weight: Weight) -> Bool {
+  claim result == (cube(shadow) * carat > cube(5_962) * weight)
+
   longest_carat = hopper.one_carat_length * double_length_percent / 100
   i128(shadow.pow(3)) * carat > i128(longest_carat.pow(3)) * weight
+}
+
+spec fn cube(length: Int) -> Int { length * length * length }
+
+// Whether these look like two stones, even if a quick pass weighs them as high as it can.
+spec fn is_long_pair(a: Stone, b: Stone) -> Bool {
+  cube(a.length + b.length) * carat > cube(5_962) * (a.weight + b.weight + 17)
+}
+
+proof fn pairs_are_long(a: Stone, b: Stone) {
+  require a.weight <= 10 * b.weight, b.weight <= 10 * a.weight
+  claim is_long_pair(a, b)
+
+  // Neither stone is over 8/3 as long as the other, and the shadow is shortest at that ratio.
+  cubes_keep_order(3 * a.length, 8 * b.length)
+  cubes_keep_order(3 * b.length, 8 * a.length)
+  cube_of_sum(a.length, b.length)
+}
+
+proof fn cubes_keep_order(a: Int, b: Int) {
+  require b >= 0, cube(a) < cube(b)
+  claim a <= b
+}
+
+proof fn cube_of_sum(a: Int, b: Int) {
+  require 3 * a <= 8 * b, 3 * b <= 8 * a
+  claim 49 * cube(a + b) >= 121 * (cube(a) + cube(b))
+
+  mul_nonnegative(8 * a - 3 * b, 8 * b - 3 * a)
+  mul_nonnegative((8 * a - 3 * b) * (8 * b - 3 * a), a + b)
 }

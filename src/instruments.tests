@@ -2,13 +2,26 @@ import ./hopper { Stone }
 
 type PanWeight = Int where 200 <= it <= 800_000  // From the lightest stone to two of the heaviest.
 
-fn one_stone(weight: Weight) -> Load {
-  Load { stones: [Stone { weight, color: 400, length: 1 }], noise_seed: 0 }
+fn round_stone(weight: Weight) -> Stone {
+  length =
+    (4_770.0 * (F64(weight) / 10_000.0).cbrt()).to_int() else panic("a stone isn't that long")
+  Stone { weight, color: 400, length }
+}
+
+// One stone of this weight, or two if it's too much for one.
+fn load_of(weight: Weight) -> Load {
+  weights: List<Weight> = if weight <= 400_000 {
+    [weight]
+  } else {
+    [weight / 2, weight - weight / 2]
+  }
+
+  Load { stones: weights.map(round_stone), noise_seed: 0 }
 }
 
 test "the truth is within a reading's uncertainty" (weight: PanWeight, pass: Pass, seed: Int) {
   var rng = random.new(seed)
-  measured = measure(one_stone(weight), pass, edit rng) else return
+  measured = measure(load_of(weight), pass, edit rng) else return
   expect (measured.weight.value - weight).abs() <= measured.weight.uncertainty
   expect (measured.color.value - 400).abs() <= measured.color.uncertainty
   expect measured.weight.uncertainty <= if pass is :quick { 17 } else { 5 }
@@ -18,7 +31,7 @@ test "the balance nearly always settles, and its errors cancel out" {
   (weight, pass) = (each(200, 800_000), each(Pass.all))
   var rng = random.new(1), errors = List<Weight>()
   for _ in 0..2_000 {
-    if measure(one_stone(weight), pass, edit rng) is some(measured) {
+    if measure(load_of(weight), pass, edit rng) is some(measured) {
       errors.push(measured.weight.value - weight)
     }
   }

@@ -1,13 +1,11 @@
 // The machine, which has room for one parcel.
-import random
 import server/store
 import ./grading { Boundaries }
 import ./hopper { Hopper }
 import ./inspection { Inspected }
-import ./instruments
 import ./parcel { is_tolerance_for, Parcel, SignOff }
 import ./rejection { Rejection }
-import ./units { Name, Tally }
+import ./units { could_be, Name, Tally }
 
 // What became of one stone. A parcel's stones are numbered from 1.
 pub data StoneRecord { number: Int, tray: Name, inspected: Inspected }
@@ -29,6 +27,13 @@ pub type Machine {
           and now.boundaries == was.boundaries
         none => was.may_unlock()
       }
+    }
+  }
+  // No stone appears or disappears while a parcel is inside.
+  claim every method {
+    if old @parcel is some(was) and @parcel is some(now) {
+      @hopper.left.stones + now.trays.sum(tray => tray.stones)
+        == old @hopper.left.stones + was.trays.sum(tray => tray.stones)
     }
   }
   // A signature stays as it was recorded, and so do the trays that it's for.
@@ -88,15 +93,15 @@ pub fn Machine.feed(edit self) -> StoneRecord? {
     none => after.trays == before.trays and @hopper.left == old @hopper.left
   }
 
+  // The hopper loses just that stone, and its true weight is within the record's uncertainty.
+  claim if result is some(record) {
+    @hopper.left.stones == old @hopper.left.stones - 1
+      and could_be(record.inspected.measured.weight, old @hopper.left.weight - @hopper.left.weight)
+  }
+
   edit parcel = @parcel else panic("the stones in the hopper belong to a parcel")
   load = @hopper.feed()
-  var rng = random.new(load.noise_seed)
-  finding = inspection.inspect(
-    parcel.boundaries,
-    instruments.shadow(load),
-    pass => instruments.measure(load, pass, edit rng),
-  )
-  match finding {
+  match inspection.inspect_load(parcel.boundaries, load) {
     :misfeed(misfeed) => {
       @hopper.put_back(load)
       parcel.note_misfeed(misfeed)
