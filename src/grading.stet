@@ -1,7 +1,7 @@
 // Grading boundaries. Each grade is a rectangle, with weight on one side and color on the other.
 import server/store
 import ./rejection { Rejection }
-import ./units { Color, color_range, could_be, Measurement, Name, Weight, weight_range }
+import ./units { Color, Reading, color_range, could_be, Measurement, Name, Weight, weight_range }
 
 const max_grades = 64
 
@@ -25,14 +25,20 @@ fn Grade.has(self, weight: Weight, color: Color) -> Bool {
 }
 
 pub type Boundaries { pub readonly name: Name, pub readonly grades: List<Grade> }
+  // A stone's record gives its tray by name, so no two trays can have the same one.
+  // allow(slow-guard): there are 64 grades at most.
+  claim are_named_apart(@grades)
 
 pub Boundaries is store.Row
 
 pub fn Boundaries.new(name: Name, grades: [Grade]) -> Boundaries fails Rejection {
   // Any stone that the instruments can read belongs to a grade, and no stone belongs to two.
-  claim if succeeds {
-    result.grades == grades and has_no_gap(grades) and has_no_overlap(grades)
-  }
+  claim succeeds
+    == (has_no_gap(grades)
+      and has_no_overlap(grades)
+      and grades.size <= 64
+      and are_named_apart(grades))
+  claim if succeeds { result.name == name and result.grades == grades }
 
   check_names(grades)
   check_overlaps(grades)
@@ -40,7 +46,15 @@ pub fn Boundaries.new(name: Name, grades: [Grade]) -> Boundaries fails Rejection
   Boundaries { name, grades: copy grades }
 }
 
+spec fn are_named_apart(grades: [Grade]) -> Bool {
+  every j in 0..grades.size {
+    grades[j].name != review and every i in 0..j { grades[i].name != grades[j].name }
+  }
+}
+
 fn check_names(grades: [Grade]) {
+  claim succeeds == (grades.size <= max_grades and are_named_apart(grades))
+
   if grades.size > max_grades {
     fail Rejection.invalid("there can be {max_grades} grades at most")
   }
@@ -88,6 +102,42 @@ fn Grade.covers(self, measured: Measurement) -> Bool {
   }
 
   @has(lightest, palest) and @has(heaviest, darkest)
+}
+
+// Whether a stone that could have given this measurement belongs to the grade.
+spec fn might_belong(grade: Grade, measured: Measurement) -> Bool {
+  any weight: Int, color: Int {
+    could_be(measured.weight, weight)
+      and could_be(measured.color, color)
+      and belongs(grade, weight, color)
+  }
+}
+
+spec fn is_within(reading: Reading, range: Int) -> Bool {
+  reading.uncertainty <= reading.value < range - reading.uncertainty
+}
+
+// With accepted boundaries, a grade that's possible is certain unless another is possible too. So a
+// stone is borderline just when its uncertainty spans two grades.
+pub proof fn borderline_spans_two_grades(grades: [Grade], measured: Measurement) {
+  require has_no_gap(grades), has_no_overlap(grades)
+  require is_within(measured.weight, weight_range), is_within(measured.color, color_range)
+
+  claim (every grade in grades { not surely_belongs(grade, measured) }) == any j in 0..grades.size {
+    any i in 0..j {
+      might_belong(grades[i], measured) and might_belong(grades[j], measured)
+    }
+  }
+
+  prove could_be(measured.weight, measured.weight.value)
+    and could_be(measured.color, measured.color.value)
+  prove every weight: Int, color: Int {
+    if could_be(measured.weight, weight) and could_be(measured.color, color) {
+      is_graded(grades, weight, color)
+    }
+  }
+
+  prove is_graded(grades, measured.weight.value, measured.color.value)
 }
 
 // ## Overlaps

@@ -1,6 +1,6 @@
 // The machine, which has room for one parcel.
 import server/store
-import ./grading { Boundaries }
+import ./grading { Boundaries, surely_belongs }
 import ./hopper { Hopper }
 import ./inspection { Inspected }
 import ./parcel { is_tolerance_for, Parcel, SignOff }
@@ -97,6 +97,32 @@ pub fn Machine.feed(edit self) -> StoneRecord? {
   claim if result is some(record) {
     @hopper.left.stones == old @hopper.left.stones - 1
       and could_be(record.inspected.measured.weight, old @hopper.left.weight - @hopper.left.weight)
+  }
+
+  // The tray that the record names gains the stone and its weight, and no other tray changes.
+  claim if result is some(record) and old @parcel is some(before) and @parcel is some(after) {
+    every at, tray in after.trays {
+      before.trays.get(at) is some(was)
+        and if after.is_tray_named(at, record.tray) {
+          tray.stones == was.stones + 1
+            and tray.weight == was.weight + record.inspected.measured.weight.value
+        } else {
+          tray == was
+        }
+    }
+  }
+
+  // It names a grade that's certain, or else hand review after a second pass.
+  claim if result is some(StoneRecord { tray, inspected, .. }) and @parcel is some(inside) {
+    if tray == "review" {
+      inspected.was_remeasured and every grade in inside.boundaries.grades {
+        not surely_belongs(grade, inspected.measured)
+      }
+    } else {
+      any grade in inside.boundaries.grades {
+        grade.name == tray and surely_belongs(grade, inspected.measured)
+      }
+    }
   }
 
   edit parcel = @parcel else panic("the stones in the hopper belong to a parcel")

@@ -95,8 +95,13 @@ pub fn Parcel.finish_sorting(edit self) { @is_sorted = true }
 
 pub fn Parcel.tray_name(self, tray: Size) -> Name {
   require tray < @trays.size
+  claim every at in 0..@trays.size { @is_tray_named(at, result) == (at == tray) }
 
   if tray == @boundaries.grades.size { grading.review } else { @boundaries.grades[tray].name }
+}
+
+pub spec fn Parcel.is_tray_named(self, tray: Int, name: Name) -> Bool {
+  if @boundaries.grades.get(tray) is some(grade) { name == grade.name } else { name == "review" }
 }
 
 // ## Reconciling
