@@ -1,5 +1,7 @@
-// The stored data, and the rules that every change to it has to follow. The tables only ever grow,
-// so they're kept on disk.
+// The stored data, and the changes that are made to it. The tables only ever grow, so they're kept
+// on disk.
+part state_rules
+
 import server/saved_state
 import server/store
 import ./grading { Boundaries }
@@ -21,29 +23,6 @@ pub type State {
 pub State is store.Tables
 
 pub const database = saved_state.Database<State>.new()
-
-pub State is saved_state.Stored {
-  // This runs after every change, and nothing is saved if a rule is broken.
-  fn rules(before: State, after: State, edit tx: saved_state.Tx) {
-    boundaries_are_fixed = after.boundaries.all_old_rows(before.boundaries, _ => false)
-    tx.guard_rule("loaded boundaries never change", boundaries_are_fixed)
-
-    stones_are_fixed = after.stones.all_old_rows(before.stones, _ => false)
-    tx.guard_rule("a stone's record never changes", stones_are_fixed)
-
-    released_are_fixed = after.released.all_old_rows(before.released, _ => false)
-    tx.guard_rule("a released parcel's account never changes", released_are_fixed)
-
-    if after.machine.parcel is some(parcel) {
-      (was, now) = (before.machine.parcel?.total() else Tally {}, parcel.total())
-      trays_match_records = after.stones.total_change(before.stones, _ => 1)
-          == now.stones - was.stones
-        and after.stones.total_change(before.stones, stone => stone.inspected.measured.weight.value)
-          == now.weight - was.weight
-      tx.guard_rule("the trays gain just the stones that are recorded", trays_match_records)
-    }
-  }
-}
 
 // ## Boundaries
 

@@ -1,37 +1,169 @@
 // These tests break each rule in `State.rules` on purpose, which the commands never do.
-import ./samples { standard }
+import ./inspection { Inspected }
+import ./samples { measured, standard }
 import ./units { carat }
 
-fn open_parcel(edit state: State, id: Name) {
-  two = Tally { stones: 2, weight: 2 * carat }
-  state.open(id, two, "standard", Hopper(two, 1))
+const two: Tally = Tally { stones: 2, weight: 2 * carat }
+const one: Tally = Tally { stones: 1, weight: carat }
+
+// P1 has been released, and P2 has just been opened. Both are labeled as two stones.
+fn opened(contents: Tally = two) -> State {
+  var state = State {}
+  state.load(standard())
+  state.open("P1", two, "standard", Hopper(two, 1))
+  while state.machine.is_sorting() { state.feed() }
+  state.release("P1", Moment.epoch())
+  state.open("P2", two, "standard", Hopper(contents, 1))
+  state
 }
 
-// Returns whether the rules allow this edit, once P1 has been released and P2 has been opened.
-fn is_allowed(make_edit: fn(edit State)) -> Bool {
-  var before = State {}
-  before.load(standard())
-  open_parcel(edit before, "P1")
-  while before.machine.is_sorting() { before.feed() }
-  before.release("P1", Moment.epoch())
-  open_parcel(edit before, "P2")
+fn sorted(contents: Tally = two) -> State {
+  var state = opened(contents)
+  while state.machine.is_sorting() { state.feed() }
+  state
+}
 
+fn emptied() -> State {
+  var state = sorted()
+  state.release("P2", Moment.epoch())
+  state
+}
+
+fn State.sign_as(edit self, supervisor: Name) {
+  difference = @parcel("P2").difference()
+  @machine.sign("P2", SignOff { supervisor, difference, reason: "why", at: Moment.epoch() })
+}
+
+fn signed_by(supervisor: Name, contents: Tally = one) -> State {
+  var state = sorted(contents)
+  state.sign_as(supervisor)
+  state
+}
+
+// Returns the name of the rule that refuses this edit, or else "allowed".
+fn verdict(before: State, make_edit: fn(edit State)) -> Text {
   var after = copy before, tx = saved_state.fake_tx("", Moment.epoch())
   make_edit(edit after)
   saved_state.run_rules(before, after, edit tx)
-  tx.broken_rule is none
+  tx.broken_rule?.text() else "allowed"
 }
 
+test "the rules allow each step of a parcel's way through the machine" {
+  expect verdict(emptied(), state => state.open("P3", two, "standard", Hopper(two, 1))) == "allowed"
+  expect verdict(opened(), state => state.feed()) == "allowed"
+  expect verdict(sorted(), state => state.release("P2", Moment.epoch())) == "allowed"
+  expect verdict(sorted(one), state => state.sign_as("neo")) == "allowed"
+  expect verdict(signed_by("neo"), state => state.release("P2", Moment.epoch())) == "allowed"
+}
+
+const tray_rule = "each tray gains just the stones that are recorded for it"
+
 test "a stone can't reach a tray without a record" {
-  expect is_allowed(state => state.feed())
-  expect not is_allowed(state => { _ = state.machine.feed() })
+  expect verdict(opened(), state => { _ = state.machine.feed() }) == tray_rule
+}
+
+// Feeds P2's first stone, and saves its record under this key once it has been altered.
+fn verdict_on_record(key: (Name, Int), alter: fn(edit StoneRecord)) -> Text {
+  verdict(opened(), state => {
+    var stone = state.machine.feed() else panic("this seed's first feed is a good one")
+    alter(edit stone)
+    state.stones.insert(key, stone)
+  })
+}
+
+test "a record has to give its stone's tray, weight, number and parcel" {
+  expect verdict_on_record(("P2", 1), _ => {}) == "allowed"
+  expect verdict_on_record(("P2", 1), stone => { stone.tray = "review" }) == tray_rule
+  expect verdict_on_record(("P2", 1), stone => { stone.tray = "nowhere" }) == tray_rule
+  expect verdict_on_record(("P2", 1), stone => { stone.inspected.measured.weight.value += 1 })
+    == tray_rule
+  expect verdict_on_record(("P2", 1), stone => { stone.number = 2 }) == tray_rule
+  expect verdict_on_record(("P2", 2), _ => {}) == tray_rule
+  expect verdict_on_record(("P3", 1), _ => {}) == tray_rule
+}
+
+test "no stone can be recorded as a parcel leaves, or while the machine is empty" {
+  inspected = Inspected { measured: measured(carat, 100), was_remeasured: false }
+  extra = StoneRecord { number: 3, tray: "white", inspected }
+  expect verdict(emptied(), state => state.stones.insert(("P2", 3), extra)) == tray_rule
+  expect tray_rule == verdict(sorted(), state => {
+    state.release("P2", Moment.epoch())
+    state.stones.insert(("P2", 3), extra)
+  })
+}
+
+test "a stone can't vanish from the hopper" {
+  expect verdict(opened(), state => { state.machine = opened(one).machine })
+    == "no stone appears or disappears"
+}
+
+const stay_rule = "a parcel stays until it's released"
+
+fn machine_with(id: Name, label: Tally = two, boundaries: Name = "standard") -> Machine {
+  var machine = Machine()
+  machine.open(id, label, Boundaries(boundaries, standard().grades), Hopper(two, 1))
+  machine
+}
+
+test "a parcel can't be swapped for another, or given other terms" {
+  heavier = Tally { ..two, weight: 3 * carat }
+  for other in [machine_with("P3"), machine_with("P2", heavier), machine_with("P2", two, "other")] {
+    expect verdict(opened(), state => { state.machine = other }) == stay_rule
+  }
+}
+
+test "a parcel can't leave without its account, or with a different one" {
+  expect verdict(sorted(), state => { state.machine = Machine() }) == stay_rule
+
+  for other in [signed_by("mpho"), signed_by("neo", Tally {})] {
+    expect stay_rule == verdict(signed_by("neo"), state => {
+      state.machine = other.machine
+      state.release("P2", Moment.epoch())
+    })
+  }
+}
+
+test "a parcel can't be listed as released unless it's the one that leaves" {
+  account = emptied().parcel("P2")
+  rule = "only a cleared parcel is released"
+  expect verdict(sorted(), state => state.released.insert("P2", account)) == rule
+  expect verdict(emptied(), state => state.released.insert("P3", account)) == rule
+}
+
+// Parcel's claims rule out an account that would get past the earlier rules, so this asks directly.
+test "a parcel that's held or still being sorted isn't cleared" {
+  light = Tally { ..two, weight: carat }
+  fused = Tally { ..two, stones: 1 }
+  for before in [opened(), sorted(light), sorted(fused)] {
+    var after = copy before
+    after.released.insert("P2", before.parcel("P2"))
+    after.machine = Machine()
+    expect not releases_only_cleared(before, after)
+  }
+}
+
+test "a parcel can't enter with a used name, stones in its trays or a signature" {
+  for other in [machine_with("P1"), sorted().machine, signed_by("neo", Tally {}).machine] {
+    var before = opened()
+    before.machine = Machine()
+    expect verdict(before, state => { state.machine = other }) == "a parcel starts fresh"
+  }
+}
+
+test "a signature can't be replaced or removed" {
+  for other in [signed_by("mpho"), sorted(one)] {
+    expect verdict(signed_by("neo"), state => { state.machine = other.machine })
+      == "a signature never changes"
+  }
 }
 
 test "what's on record can't be changed or removed" {
-  expect not is_allowed(state => {
+  expect "a stone's record never changes" == verdict(opened(), state => {
     _ = state.stones.update(("P1", 1), stone => { stone.tray = "small" })
   })
 
-  expect not is_allowed(state => state.released.remove("P1"))
-  expect not is_allowed(state => state.boundaries.remove("standard"))
+  expect verdict(opened(), state => state.released.remove("P1"))
+    == "a released parcel's account never changes"
+  expect verdict(opened(), state => state.boundaries.remove("standard"))
+    == "loaded boundaries never change"
 }

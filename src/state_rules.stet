@@ -1,0 +1,136 @@
+// The rules that every change to the stored data has to follow. Each is proved of every change that
+// the program makes, and is checked on every write too. They don't call a parcel's methods, so that
+// a slip in one of those isn't repeated here.
+part of state
+
+pub State is saved_state.Stored {
+  // This runs after every change, and nothing is saved if a rule is broken.
+  fn rules(before: State, after: State, edit tx: saved_state.Tx) {
+    boundaries_are_fixed = after.boundaries.all_old_rows(before.boundaries, _ => false)
+    kept_boundaries = tx.keeps_rule("loaded boundaries never change", boundaries_are_fixed)
+    proved require kept_boundaries
+
+    stones_are_fixed = after.stones.all_old_rows(before.stones, _ => false)
+    kept_stones = tx.keeps_rule("a stone's record never changes", stones_are_fixed)
+    proved require kept_stones
+
+    released_are_fixed = after.released.all_old_rows(before.released, _ => false)
+    kept_released = tx.keeps_rule("a released parcel's account never changes", released_are_fixed)
+    proved require kept_released
+
+    kept_entry = tx.keeps_rule("a parcel starts fresh", starts_fresh(before, after))
+    proved require kept_entry
+
+    kept_stay =
+      tx.keeps_rule("a parcel stays until it's released", stays_until_released(before, after))
+    proved require kept_stay
+
+    kept_exit =
+      tx.keeps_rule("only a cleared parcel is released", releases_only_cleared(before, after))
+    proved require kept_exit
+
+    kept_signature =
+      tx.keeps_rule("a signature never changes", keeps_signature(before.machine, after.machine))
+    proved require kept_signature
+
+    kept_count =
+      tx.keeps_rule("no stone appears or disappears", keeps_count(before.machine, after.machine))
+    proved require kept_count
+
+    kept_trays = tx.keeps_rule(
+      "each tray gains just the stones that are recorded for it",
+      trays_match_records(before, after),
+    )
+    proved require kept_trays
+  }
+}
+
+// A parcel that enters has a name of its own, no signature and empty trays.
+fn starts_fresh(before: State, after: State) -> Bool {
+  if before.machine.parcel is not none { return true }
+  opened = after.machine.parcel else return true
+  not before.released.has(opened.id)
+    and opened.sign_off is none
+    and opened.trays.all(tray => tray == Tally {})
+}
+
+// The parcel that was inside is still there, or else is among the released ones just as it was.
+fn stays_until_released(before: State, after: State) -> Bool {
+  was = before.machine.parcel else return true
+  if after.machine.parcel is some(now) { return has_same_terms(was, now) }
+  left = after.released.get(was.id) else return false
+  has_same_terms(was, left)
+    and left.trays == was.trays
+    and left.sign_off == was.sign_off
+    and left.released_at is not none
+}
+
+fn has_same_terms(was: Parcel, now: Parcel) -> Bool {
+  now.id == was.id
+    and now.label == was.label
+    and now.tolerance == was.tolerance
+    and now.boundaries == was.boundaries
+}
+
+fn releases_only_cleared(before: State, after: State) -> Bool {
+  after.released.all_changes(before.released, (id, _, _) => {
+    before.machine.parcel is some(was)
+      and was.id == id
+      and before.machine.hopper.left.stones == 0
+      and is_accounted_for(was)
+      and after.machine.parcel is none
+  })
+}
+
+fn is_accounted_for(parcel: Parcel) -> Bool {
+  stones = parcel.trays.sum(tray => tray.stones) - parcel.label.stones
+  weight = parcel.trays.sum(tray => tray.weight) - parcel.label.weight
+  (stones == 0 and weight.abs() <= parcel.tolerance)
+    or parcel.sign_off?.difference == Tally { stones, weight }
+}
+
+fn keeps_signature(before: Machine, after: Machine) -> Bool {
+  signed = before.parcel?.sign_off else return true
+  after.parcel is none or after.parcel?.sign_off == signed
+}
+
+fn keeps_count(before: Machine, after: Machine) -> Bool {
+  was = before.parcel else return true
+  now = after.parcel else return true
+  before.hopper.left.stones + was.trays.sum(tray => tray.stones)
+    == after.hopper.left.stones + now.trays.sum(tray => tray.stones)
+}
+
+// A change records one stone at most, as the next one of the parcel that's inside.
+fn trays_match_records(before: State, after: State) -> Bool {
+  recorded = after.stones.total_change(before.stones, _ => 1)
+  was = before.machine.parcel else return recorded == 0
+  now = after.machine.parcel else return recorded == 0
+  if recorded == 0 { return now.trays == was.trays }
+
+  number = was.trays.sum(tray => tray.stones) + 1
+  now.trays.sum(tray => tray.stones) == number
+    and after.stones.all_changes(before.stones, (key, _, row) => {
+      row is some(stone)
+        and key == (now.id, number)
+        and stone.number == number
+        and gains_only(was, now, stone)
+    })
+}
+
+// Whether the tray that the record names has gained the stone, and the others are as they were.
+fn gains_only(was: Parcel, now: Parcel, stone: StoneRecord) -> Bool {
+  weight = stone.inspected.measured.weight.value
+  every at, tray in now.trays {
+    was.trays.get(at) is some(earlier)
+      and if is_named(now.boundaries, at, stone.tray) {
+        tray.stones == earlier.stones + 1 and tray.weight == earlier.weight + weight
+      } else {
+        tray == earlier
+      }
+  }
+}
+
+fn is_named(boundaries: Boundaries, tray: Int, name: Str) -> Bool {
+  if boundaries.grades.get(tray) is some(grade) { name == grade.name } else { name == "review" }
+}
