@@ -1,5 +1,6 @@
 // The requests that write. Each one edits a draft of the State, which is discarded if it fails.
 import ./hopper { Hopper }
+import ./parcel { SignOff }
 import ./protocol { Command }
 import ./rejection { Rejection }
 import ./state { State }
@@ -7,6 +8,55 @@ import ./supervisors { Supervisor }
 
 // Returns the reply.
 pub fn run(edit state: State, command: Command, supervisor: Supervisor?, now: Moment) -> Text {
+  // Each command is accepted exactly when it should be, and then does what was asked.
+  claim if command is :load(boundaries) {
+    succeeds == ((old state).loaded(boundaries.name) is none)
+      and (fails or state.loaded(boundaries.name) == boundaries)
+  }
+
+  claim if command is :open(asked) {
+    succeeds
+      == (old state.machine.parcel is none
+        and not (old state).has_released(asked.id)
+        and (old state).loaded(asked.boundaries) is not none)
+  }
+
+  claim if succeeds and command is :open(asked) {
+    state.machine.parcel is some(opened)
+      and opened.id == asked.id
+      and opened.label == asked.label
+      and state.loaded(asked.boundaries) == opened.boundaries
+      and state.machine.hopper.left == asked.contents
+  }
+
+  claim if command is :sign(id, difference, _) {
+    succeeds
+      == (supervisor is not none
+        and not (old state).has_released(id)
+        and old state.machine.parcel is some(was)
+        and was.id == id
+        and was.awaits(difference))
+  }
+
+  claim if command is :release(id) {
+    succeeds
+        == (not (old state).has_released(id)
+          and old state.machine.parcel is some(was)
+          and was.id == id
+          and was.may_unlock())
+      and (fails or state.has_released(id))
+  }
+
+  // Only SIGN adds a signature, and that's in the name of the supervisor who sent it.
+  claim if succeeds and command is :sign(_, difference, reason) {
+    supervisor is some(signer)
+      and state.machine.parcel?.sign_off
+        == SignOff { supervisor: signer.name, difference, reason, at: now }
+  } else {
+    state.machine.parcel is none
+      or state.machine.parcel?.sign_off == old state.machine.parcel?.sign_off
+  }
+
   match command {
     :load(boundaries) => {
       state.load(boundaries)

@@ -26,6 +26,8 @@ pub const database = saved_state.Database<State>.new()
 
 // ## Boundaries
 
+pub spec fn State.loaded(self, name: Name) -> Boundaries? { @boundaries.row(name) }
+
 // A name is never reused, so nobody can change the boundaries that another caller is about to use.
 pub fn State.load(edit self, take boundaries: Boundaries) {
   name = boundaries.name
@@ -39,6 +41,8 @@ pub fn State.boundaries_named(self, name: Name) -> Boundaries {
 
 // ## Parcels
 
+pub spec fn State.has_released(self, id: Name) -> Bool { @released.row(id) is not none }
+
 pub fn State.open(edit self, id: Name, label: Tally, boundaries: Name, take poured: Hopper) {
   if @released.has(id) { fail Rejection.exists(id) }
   @machine.open(id, label, @boundaries_named(boundaries), poured)
@@ -46,6 +50,8 @@ pub fn State.open(edit self, id: Name, label: Tally, boundaries: Name, take pour
 
 // A feed is one change, so a crash can't leave a stone between the hopper and its tray.
 pub fn State.feed(edit self) {
+  claim @machine.parcel?.sign_off == old @machine.parcel?.sign_off
+
   if @machine.is_sorting() and @machine.feed() is some(stone) {
     id = @machine.parcel?.id else panic("the stone came from a parcel")
     @stones.insert((id, stone.number), stone)
