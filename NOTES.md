@@ -29,5 +29,7 @@
   hopper uncounted, and the next feed takes only one. So does a load on which the balance won't settle.
 - A parcel can't be abandoned partway, and even one that reconciles stays inside until it's released.
 - A difference is recorded once, only for a held parcel, and with a reason of up to 500 bytes.
+- An address, even a local or private one, gets 30 wrong tokens and then one more every two seconds.
+  A token of 16 bytes or more is never throttled, so a guesser can't lock its supervisor out.
 - If a stone can't be recorded, sorting pauses and is tried again every five seconds.
 - Records are never removed.

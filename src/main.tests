@@ -233,6 +233,29 @@ test "nobody else can record a difference, even while a supervisor is logged in"
   })
 }
 
+const throttled = "ERR throttled too many wrong tokens have come from this address"
+
+test "wrong tokens end in a throttle, which lets one more through every two seconds" {
+  with_held_parcel(() => {
+    start(["SUPERVISORS=neo:neo-0123456789abcdef,kago:4821"])
+    replies = tasks.map_index(40, i => send("guesser-{i}", "LOGIN {i}"))
+    expect replies.count(reply => reply.starts_with("ERR token ")) == 30
+    expect replies.count(reply => reply == throttled) == 10
+
+    // A right guess now looks like a wrong one, but a long token isn't locked out.
+    reply = write_bytes("guesser", "LOGIN 4821\n{sign_for_shortage}\n", 1s)
+    expect reply.bytes() == "{throttled}\n"
+    expect reply.is_closed()
+    log_in("neo")
+
+    wait(2s)
+    expect send("kago", "LOGIN 4821") == "OK supervisor=kago"
+    expect send("guesser", "LOGIN 40").starts_with("ERR token ")
+    expect send("guesser", "LOGIN 41") == throttled
+    expect send("sorter", "STATUS") == "OK status=held parcel=P1 sorted=4"
+  })
+}
+
 test "when two supervisors sign and release at once, each is done once" {
   with_held_parcel(() => {
     names: List<Text> = ["neo", "mpho"]

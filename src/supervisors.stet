@@ -1,5 +1,6 @@
 // Who may record a difference.
-import net
+import addr
+import server/auth
 import server/auth_throttle
 import server/config
 import ./rejection { Rejection }
@@ -22,8 +23,11 @@ pub fn read_tokens() -> config.Tokens {
   tokens
 }
 
-pub fn log_in(socket: net.Conn, token: Str, tokens: config.Tokens) -> Supervisor {
-  match auth_throttle.verify_token_text(socket, token, tokens) {
+pub fn log_in(caller: addr.Addr, token: Str, tokens: config.Tokens) -> Supervisor {
+  // `auth_throttle.verify_token_text` only limits public addresses, and sorters call from private
+  // ones.
+  source = auth_throttle.from_forwarded(caller).unless_long_token_text(token)
+  match auth_throttle.attempt(source, () => auth.verify_token_text(token, tokens)?.subject) {
     :valid(name) => Supervisor { name: Name.of(name) else panic("names are checked at startup") }
     :invalid => fail Rejection.token
     :try_later => fail Rejection.throttled

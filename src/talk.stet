@@ -1,5 +1,6 @@
 // Handles one connection. A write gets its reply only once it's on disk, and a read sees only
 // what's on disk.
+import addr
 import error
 import net
 import server/config
@@ -23,11 +24,12 @@ pub const options: listener.Options = listener.Options {
 }
 
 pub fn handle_connection(edit connection: listener.Connection, tokens: config.Tokens) {
+  caller = connection.address() else addr.Addr.v4(0)  // Callers with no address share one throttle.
   var supervisor: Supervisor? = none
   loop {
     connection.mark_idle()  // A shutdown doesn't wait for a connection that is between requests.
     line = connection.read_line(max_line_size)
-    reply = respond(line, connection.socket, tokens, edit supervisor) catch e {
+    reply = respond(line, caller, tokens, edit supervisor) catch e {
       match e {
         Rejection(reason) if reason.ends_connection() =>
           return connection.send("{reason.reply()}\n")
@@ -45,7 +47,7 @@ pub fn handle_connection(edit connection: listener.Connection, tokens: config.To
 
 fn respond(
   line: [u8],
-  socket: net.Conn,
+  caller: addr.Addr,
   tokens: config.Tokens,
   edit supervisor: Supervisor?,
 ) -> Text {
@@ -56,7 +58,7 @@ fn respond(
       (state, tx) => commands.run(edit state, command, supervisor, tx.now),
     )
     :log_in(token) => {
-      known = supervisors.log_in(socket, token, tokens)
+      known = supervisors.log_in(caller, token, tokens)
       reply = "OK supervisor={known.name}"
       supervisor = known
       reply
