@@ -5,4 +5,5 @@ limits src/main.stet
   may listen on $--listen
   may read $BACKUP_SENT
   may edit $--data, data
+  only src/supervisors may use auth.verify_token_text
   nobody may use saved_state.Tx.skip_proof

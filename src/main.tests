@@ -256,6 +256,67 @@ test "wrong tokens end in a throttle, which lets one more through every two seco
   })
 }
 
+// Takes a parcel through the machine while neo has this token, and returns all that anyone is sent.
+// An outsider tries each request at each stage, and so does neo, who also mistypes some logins.
+fn replies_with_token(token: Str, folder: Str) -> List<Text> {
+  since = checkpoint()
+  start(["SUPERVISORS=neo:{token}", "--listen", "127.0.0.1:8090", "--pace", "0s", "--data", folder])
+  steps: List<Text> = [
+    "LOGIN {token}x",
+    "LOGIN {token} please",
+    "login {token}",
+    token,
+    "LOGIN {token}",
+    load_standard,
+    "OPEN P1 standard 5 3 inside=4,2.4 seed=228",
+    sign_for_shortage,
+    "RELEASE P1",
+  ]
+  probes: List<Text> = [
+    "STATUS",
+    "GRADES standard",
+    "POLL P1",
+    "REPORT P1",
+    sign_for_shortage,
+    "RELEASE P2",
+    "OPEN P2 other 5 3",
+    "LOAD other",
+    "LOGIN",
+    "LOGIN neo",
+    "LOGIN first-0123456789abcde",
+    "LOGIN first-0123456789abcdeX",
+  ]
+
+  var replies = List<Text>()
+  for step in steps {
+    replies.push(send("neo-{folder}", step))
+    for probe in probes { replies.push(send("outsider-{folder}", probe)) }
+  }
+
+  expect since.places_reached(token) == []
+  expect scenarios.count_files_containing(token) == 0
+  expect scenarios.count_files_containing("seal was intact") > 0
+
+  // The runs come one after another, so their times differ.
+  replies.map(reply => reply.split(' ').filter(word => not word.starts_with("at=")).join(" "))
+}
+
+test "no reply depends on a supervisor's token, and it's neither logged nor saved" {
+  with_server(() => {
+    first = replies_with_token("first-0123456789abcdef", "first")
+    expect first.has("OK supervisor=neo") and first.has("OK status=released")
+    expect first == replies_with_token("another-and-longer-fedcba9876543210", "second")
+  })
+}
+
+test "a login ends with its connection" {
+  with_held_parcel(() => {
+    log_in("neo")
+    scenarios.close("neo")
+    expect send("neo", sign_for_shortage).starts_with("ERR denied ")
+  })
+}
+
 test "when two supervisors sign and release at once, each is done once" {
   with_held_parcel(() => {
     names: List<Text> = ["neo", "mpho"]

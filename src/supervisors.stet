@@ -24,6 +24,16 @@ pub fn read_tokens() -> config.Tokens {
 }
 
 pub fn log_in(caller: addr.Addr, token: Str, tokens: config.Tokens) -> Supervisor {
+  // Nobody logs in without a listed token, or under another name than that token's.
+  claim if succeeds {
+    any auth.verify_token_text(given, _) returned found {
+      given == token and found?.subject == result.name
+    }
+  }
+
+  // Neither refusal holds anything, so it can't tell of a token.
+  claim succeeds or fails :token or fails :throttled
+
   // `auth_throttle.verify_token_text` only limits public addresses, and sorters call from private
   // ones.
   source = auth_throttle.from_forwarded(caller).unless_long_token_text(token)

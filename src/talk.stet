@@ -51,6 +51,11 @@ fn respond(
   tokens: config.Tokens,
   edit supervisor: Supervisor?,
 ) -> Text {
+  // A login's reply has the supervisor's name and nothing else.
+  claim if succeeds {
+    every supervisors.log_in returned known { result == "OK supervisor={known.name}" }
+  }
+
   match protocol.parse(line) {
     :query(query) => store.read_state(database.state(), state => queries.run(state, query))
     :command(command) => database.change(
