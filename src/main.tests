@@ -114,6 +114,89 @@ test "results can be polled in parts, and the report accounts for every tray" {
   })
 }
 
+// Starts the server with 501 sorted stones in P1. The parcels on either side of it in the records
+// have been released.
+fn with_large_parcel(scenario: fn()) {
+  with_machine(() => {
+    start(["--listen", "127.0.0.1:8090", "--pace", "0s"])
+    for id in ["P0", "P10"] {
+      expect send("loader", "OPEN {id} standard 2 1 seed=1") == "OK seed=1"
+      wait(1s)
+      expect send("loader", "RELEASE {id}") == "OK status=released"
+    }
+
+    expect send("loader", "OPEN P1 standard 501 300 seed=1") == "OK seed=1"
+    wait(20s)
+    scenario()
+  })
+}
+
+// Returns the lines of a reply that follow its heading, which has to give their number.
+fn listed(request: Str) -> List<Text> {
+  reply = send("reader", request)
+  lines = reply.lines()
+  expect lines[0].starts_with("OK lines={lines.size - 1} ")
+  lines[1..].map(line => "{line}")
+}
+
+test "a poll stops at 500 stones, and never runs into another parcel's" {
+  with_large_parcel(() => {
+    // Each is the number to start after, the first stone that's listed, and how many there are.
+    for (after, first, count) in [
+      (0, 1, 500),
+      (1, 2, 500),
+      (2, 3, 499),
+      (500, 501, 1),
+      (501, 0, 0),
+      (Int.min_value(), 1, 500),
+      (Int.max_value(), 0, 0),
+    ] {
+      numbers = listed("POLL P1 {after}").map(line => line.words().get(1)?.to_int() else 0)
+      expect numbers == List.filled_by(count, at => first + at)
+    }
+  })
+}
+
+fn field(line: Str, name: Str) -> Text {
+  rest = line.cut_text(" {name}=").1 else panic("there's no {name} in {line}")
+  rest.cut(' ').0
+}
+
+// Returns the two ends of a reading such as 0.6014+-0.0005, in units of its last digit.
+fn ends(reading: Str) -> (Int, Int) {
+  [value, uncertainty] = reading.replace(".", "")
+      .split_text("+-")
+      .filter_map(part => part.to_int())[..]
+    else panic("{reading} isn't a reading")
+  (value - uncertainty, value + uncertainty)
+}
+
+// The tray that a sorter would choose from a stone's line, by the standard boundaries.
+fn tray_by_hand(line: Str) -> Text {
+  (lightest, heaviest) = ends(field(line, "carats"))
+  (palest, darkest) = ends(field(line, "color"))
+  if heaviest < 5_000 { return "small" }
+  if lightest < 5_000 or palest < 400 <= darkest { return "review" }
+  if darkest < 400 { "white" } else { "tinted" }
+}
+
+test "a sorter can work out each stone's tray and the report from what's polled" {
+  with_large_parcel(() => {
+    stones = listed("POLL P1") + listed("POLL P1 500")
+    for line in stones { expect field(line, "tray") == tray_by_hand(line) }
+
+    report = listed("REPORT P1")
+    for at, tray in ["small", "white", "tinted", "review"] {
+      readings =
+        stones.filter(line => field(line, "tray") == tray).map(line => ends(field(line, "carats")))
+      weight = readings.sum(((low, high)) => (low + high) / 2)
+      expect not readings.is_empty()
+      expect report[at]
+        == "tray {tray} stones={readings.size} carats={weight / 10_000}.{(weight % 10_000).zero_pad(4)}"
+    }
+  })
+}
+
 test "when several sorters open parcels at once, only one gets the machine" {
   with_machine(() => {
     replies = simulate(only: [], () => {

@@ -24,6 +24,30 @@ test "no line makes the parser panic" (line: List<u8>) {
   _ = parse(line) catch _ { return }
 }
 
+// Random bytes seldom get past a line's first word.
+test "no number makes the parser panic, wherever it stands" {
+  numbers = [
+    "0", "1", "-1", "9223372036854775807", "-9223372036854775808", "9223372036854775808",
+    "922337203685477.5807", "-922337203685477.5808", "1e400", ".",
+  ]
+  for a in numbers {
+    for b in numbers {
+      for line in [
+        "OPEN P1 std {a} {b}",
+        "OPEN P1 std 1 1 inside={a},{b} seed={a}",
+        "SIGN P1 {a} {b} why",
+        "LOAD a all:0-{a}:0-{b}",
+        "POLL P1 {a}",
+      ] {
+        reply = refusal(line)
+        expect reply == "accepted"
+          or reply.starts_with("ERR invalid ")
+          or reply.starts_with("ERR gap ")
+      }
+    }
+  }
+}
+
 test "a parcel's contents match its label, unless the caller says otherwise" {
   label = Tally { stones: 3, weight: 15_000 }
   plain = Opening { id: "P1", boundaries: "std", label, contents: label }

@@ -90,7 +90,10 @@ fn polled_weight(port: net.Port) -> Carats {
   var seen = 0, total: Carats = 0
   while seen < stones - 1 {
     page = ask(port, ["POLL P1 {seen}"])
-    if page.size == 1 { panic("the stones end at {seen}") }
+    if page.size - 1 != min(500, stones - 1 - seen) {
+      panic("{page.size - 1} stones follow {seen}")
+    }
+
     for line in page[1..] {
       seen += 1
       if not line.starts_with("stone {seen} ") { panic("stone {seen} is out of place") }
