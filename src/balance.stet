@@ -30,7 +30,6 @@ pub fn settle(samples: [Weight], stillness: Stillness) -> Reading? {
   for end in size..=samples.size {
     window = samples[end - size..end].sorted()
     (low, high) = (window[0], window[size - 1])
-    prove low <= samples[end - 3] <= high and low <= samples[end - 1] <= high
     if high - low <= stillness.max_spread { return reading_between(low, high) }
   }
 

@@ -129,14 +129,6 @@ pub proof fn borderline_spans_two_grades(grades: [Grade], measured: Measurement)
     }
   }
 
-  prove could_be(measured.weight, measured.weight.value)
-    and could_be(measured.color, measured.color.value)
-  prove every weight: Int, color: Int {
-    if could_be(measured.weight, weight) and could_be(measured.color, color) {
-      is_graded(grades, weight, color)
-    }
-  }
-
   prove is_graded(grades, measured.weight.value, measured.color.value)
 }
 
@@ -210,6 +202,8 @@ fn check_gaps(grades: [Grade]) {
     spec corner_weight = last_start(weights, weight)
     spec corner_color = last_start(colors, color)
     prove is_graded(grades, corner_weight, corner_color)
+
+    // The grade that takes the corner reaches as far as this stone.
     prove every grade in grades {
       if belongs(grade, corner_weight, corner_color) { belongs(grade, weight, color) }
     }

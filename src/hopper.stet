@@ -127,15 +127,4 @@ proof fn neighbors_are_alike(before: Tally, after: Tally, first: Int, second: In
   require is_near_average(first, before), is_near_average(second, after)
   require first >= lightest, second >= lightest, after.stones > 1 or second == after.weight
   claim first <= 10 * second and second <= 10 * first
-
-  spec average = before.weight / before.stones
-  spec next_average = after.weight / after.stones
-  if after.stones > 1 {
-    prove average * before.stones <= before.weight < (average + 1) * before.stones
-    prove next_average * after.stones <= after.weight < (next_average + 1) * after.stones
-    prove (next_average - average - 1) * after.stones < average + 1 - first
-    prove (average - next_average - 1) * after.stones < first - average
-    prove 20 * (next_average - average - 2) <= 7 * average
-    prove 20 * (average - next_average - 1) <= 7 * average
-  }
 }

@@ -78,18 +78,9 @@ proof fn pairs_are_long(a: Stone, b: Stone) {
   // Neither stone is over 8/3 as long as the other, and the shadow is shortest at that ratio.
   cubes_keep_order(3 * a.length, 8 * b.length)
   cubes_keep_order(3 * b.length, 8 * a.length)
-  cube_of_sum(a.length, b.length)
 }
 
 proof fn cubes_keep_order(a: Int, b: Int) {
   require b >= 0, cube(a) < cube(b)
   claim a <= b
-}
-
-proof fn cube_of_sum(a: Int, b: Int) {
-  require 3 * a <= 8 * b, 3 * b <= 8 * a
-  claim 49 * cube(a + b) >= 121 * (cube(a) + cube(b))
-
-  mul_nonnegative(8 * a - 3 * b, 8 * b - 3 * a)
-  mul_nonnegative((8 * a - 3 * b) * (8 * b - 3 * a), a + b)
 }

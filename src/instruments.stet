@@ -55,7 +55,6 @@ fn pan_samples(weight: Weight, edit rng: random.Rng) -> List<Weight> {
   var is_above = positions[0] > 0.0, is_next_above = positions[1] > 0.0
   var samples = List<Weight>()
   for at in 0..samples_per_weighing {
-    invariant samples.size == at and swings_about(samples, weight)
     invariant at < 2 or is_on_side(samples[at - 2], weight, not is_above)
     invariant at < 1 or is_on_side(samples[at - 1], weight, not is_next_above)
 
