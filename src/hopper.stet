@@ -14,6 +14,10 @@ const double_feed_chance = 0.03
 // A round stone of one carat is this many micrometers across.
 pub const one_carat_length = 4_770
 
+// The cubes of the shortest and longest that a stone of one carat can be.
+const shortest_cubed = 4_500.pow(3)
+const longest_cubed = 5_500.pow(3)
+
 // What a stone is really like, with its length in micrometers. The machine only sees this through
 // its instruments.
 pub data Stone { weight: Weight, color: Color, length: Int } where has_stone_shape(weight, length)
@@ -24,7 +28,7 @@ pub data Stone { weight: Weight, color: Color, length: Int } where has_stone_sha
 fn has_stone_shape(weight: Weight, length: Int) -> Bool {
   lightest <= weight <= heaviest
     and 0 < length <= 20_000
-    and 4_500.pow(3) * weight <= length * length * length * carat <= 5_500.pow(3) * weight
+    and shortest_cubed * weight <= length * length * length * carat <= longest_cubed * weight
 }
 
 // What drops onto the pan in one feed, and a seed for the instruments' errors in measuring it.
