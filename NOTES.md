@@ -15,7 +15,8 @@
 3. Every stone is counted once, in one tray, even if two are fed together or the power fails.
 4. A stone whose measurement could belong to two grades goes to hand review, and no other does.
 5. Boundaries with a gap or an overlap are never accepted.
-6. What's on record about a stone or a released parcel never changes.
+6. What's on record about a stone, a signature or a released parcel never changes.
+7. No reply, log line or saved record gives away a supervisor's token.
 
 ## Other rules
 - Names are 1 to 32 letters, digits and `- _ . /`, and case matters. No grade can be named `review`.
