@@ -99,6 +99,11 @@ pub fn Machine.feed(edit self) -> StoneRecord? {
       and could_be(record.inspected.measured.weight, old @hopper.left.weight - @hopper.left.weight)
   }
 
+  // The record holds just what the inspection found.
+  claim if result is some(record) {
+    any inspection.inspect_load returned found { found == :single(record.inspected) }
+  }
+
   // The tray that the record names gains the stone and its weight, and no other tray changes.
   claim if result is some(record) and old @parcel is some(before) and @parcel is some(after) {
     every at, tray in after.trays {

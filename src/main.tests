@@ -191,8 +191,8 @@ test "a sorter can work out each stone's tray and the report from what's polled"
         stones.filter(line => field(line, "tray") == tray).map(line => ends(field(line, "carats")))
       weight = readings.sum(((low, high)) => (low + high) / 2)
       expect not readings.is_empty()
-      expect report[at]
-        == "tray {tray} stones={readings.size} carats={weight / 10_000}.{(weight % 10_000).zero_pad(4)}"
+      carats = "{weight / 10_000}.{(weight % 10_000).zero_pad(4)}"
+      expect report[at] == "tray {tray} stones={readings.size} carats={carats}"
     }
   })
 }
