@@ -316,6 +316,15 @@ test "nobody else can record a difference, even while a supervisor is logged in"
   })
 }
 
+test "a supervisor whose token is a phrase can let a held parcel out" {
+  with_held_parcel(() => {
+    start(["SUPERVISORS=kago:correct horse battery staple"])
+    expect send("kago", "LOGIN correct horse battery staple") == "OK supervisor=kago"
+    expect send("kago", sign_for_shortage) == "OK status=signed"
+    expect send("kago", "RELEASE P1") == "OK status=released"
+  })
+}
+
 const throttled = "ERR throttled too many wrong tokens have come from this address"
 
 test "wrong tokens end in a throttle, which lets one more through every two seconds" {
