@@ -1,4 +1,5 @@
 // These tests run the real main on a simulated network, disk and clock.
+import json
 import tasks
 import server/scenarios {
   checkpoint, power_loss, send_sigterm, set_disk_fault, start, wait, write_bytes,
@@ -322,6 +323,32 @@ test "a supervisor whose token is a phrase can let a held parcel out" {
     expect send("kago", "LOGIN correct horse battery staple") == "OK supervisor=kago"
     expect send("kago", sign_for_shortage) == "OK status=signed"
     expect send("kago", "RELEASE P1") == "OK status=released"
+  })
+}
+
+// Whether the server will start with this token. If it does, the token has to log in.
+fn try_token(token: Str) -> Bool {
+  since = checkpoint()
+  start(["SUPERVISORS=\{{json.quote(token).replace("}", `\u007d`)}:\"kago\"}"])
+  if since.exit_codes().has(2) { return false }
+  expect send("kago", "LOGIN {token}") == "OK supervisor=kago"
+  scenarios.close("kago")
+  true
+}
+
+test "any token that the server starts with can log in" (token: Text) {
+  with_server(() => { _ = try_token(token) })
+}
+
+test "so can one with white space anywhere in it, or of the greatest length" {
+  with_server(() => {
+    for space in [" ", "  ", "\t", "\r", "\n", "\u{b}", "\u{c}", "\u{a0}", "\u{2028}"] {
+      for token in ["a{space}b", "{space}a", "a{space}"] { _ = try_token(token) }
+    }
+
+    expect try_token("a  b\tc")
+    expect try_token("x".repeat(16_384))
+    expect not try_token("x".repeat(16_385))
   })
 }
 
