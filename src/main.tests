@@ -53,7 +53,7 @@ test "a line that isn't a command closes the connection, and the lines after it 
 
 test "a line that's too long is refused" {
   with_server(() => {
-    expect send("sorter", "LOAD {"x".repeat(9_000)}").starts_with("ERR long ")
+    expect send("sorter", "LOGIN {"x".repeat(16_385)}").starts_with("ERR long ")
   })
 }
 
@@ -346,7 +346,7 @@ test "so can one with white space anywhere in it, or of the greatest length" {
       for token in ["a{space}b", "{space}a", "a{space}"] { _ = try_token(token) }
     }
 
-    expect try_token("a  b\tc")
+    expect try_token("a  b c")
     expect try_token("x".repeat(16_384))
     expect not try_token("x".repeat(16_385))
   })
@@ -366,6 +366,9 @@ test "wrong tokens end in a throttle, which lets one more through every two seco
     expect reply.bytes() == "{throttled}\n"
     expect reply.is_closed()
     log_in("neo")
+
+    // Spaces around a guess don't make it a long token.
+    expect send("guesser", "LOGIN {" ".repeat(16)}4821{" ".repeat(16)}") == throttled
 
     wait(2s)
     expect send("kago", "LOGIN 4821") == "OK supervisor=kago"

@@ -23,7 +23,8 @@ pub type Command =
 pub data Opening { id: Name, boundaries: Name, label: Tally, contents: Tally, seed: Int? = none }
 
 pub fn parse(line: [u8]) -> Request {
-  words = (line.utf8() else fail Rejection.unknown).words().list()
+  text = line.utf8() else fail Rejection.unknown
+  words = text.words().list()
   match words[..] {
     ["LOAD", name, _, ..] =>
       :command(:load(Boundaries(parse_name(name), words[2..].map(parse_grade))))
@@ -34,7 +35,8 @@ pub fn parse(line: [u8]) -> Request {
     ["POLL", id] => :query(:poll(parse_name(id), 0))
     ["POLL", id, after] => :query(:poll(parse_name(id), parse_number(after)))
     ["REPORT", id] => :query(:report(parse_name(id)))
-    ["LOGIN", token] => :log_in(token)
+    // A token may have spaces in it, so it's the rest of the line.
+    ["LOGIN", _, ..] => :log_in(text.trim().trim_prefix("LOGIN").trim())
     ["SIGN", id, stones, carats, _, ..] =>
       :command(:sign(parse_name(id), parse_tally(stones, carats), parse_reason(words[4..])))
     ["RELEASE", id] => :command(:release(parse_name(id)))

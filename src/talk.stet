@@ -14,7 +14,9 @@ import ./rejection { Rejection }
 import ./state { database }
 import ./supervisors { Supervisor }
 
-const max_line_size = 8_192  // This has room for the most grades, with the longest names.
+// This has room for the longest token that SUPERVISORS can hold. The most grades, with the longest
+// names, need less.
+const max_line_size = "LOGIN ".size + 16_384
 
 pub const options: listener.Options = listener.Options {
   idle_timeout: 10m,
