@@ -115,6 +115,17 @@ test "results can be polled in parts, and the report accounts for every tray" {
   })
 }
 
+// This seed's stone is as dark as any, and its first reading is as high as it can be.
+test "a stone isn't remeasured for being near the end of the color scale" {
+  with_machine(() => {
+    expect send("sorter", "OPEN P1 standard 1 1 seed=2190536") == "OK seed=2190536"
+    wait(5s)
+    stone = send("sorter", "POLL P1")
+    expect stone.contains(" tray=tinted ") and stone.ends_with(" passes=1")
+    expect send("sorter", "REPORT P1").contains(" remeasured=0 ")
+  })
+}
+
 // Starts the server with 501 sorted stones in P1. The parcels on either side of it in the records
 // have been released.
 fn with_large_parcel(scenario: fn()) {
