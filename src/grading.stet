@@ -1,7 +1,7 @@
 // Grading boundaries. Each grade is a rectangle, with weight on one side and color on the other.
 import server/store
 import ./rejection { Rejection }
-import ./units { Color, Reading, color_range, could_be, Measurement, Name, Weight, weight_range }
+import ./units { Color, color_range, could_be, Measurement, Name, Weight, weight_range }
 
 const max_grades = 64
 
@@ -113,15 +113,11 @@ spec fn might_belong(grade: Grade, measured: Measurement) -> Bool {
   }
 }
 
-spec fn is_within(reading: Reading, range: Int) -> Bool {
-  reading.uncertainty <= reading.value < range - reading.uncertainty
-}
-
 // With accepted boundaries, a grade that's possible is certain unless another is possible too. So a
 // stone is borderline just when its uncertainty spans two grades.
 pub proof fn borderline_spans_two_grades(grades: [Grade], measured: Measurement) {
   require has_no_gap(grades), has_no_overlap(grades)
-  require is_within(measured.weight, weight_range), is_within(measured.color, color_range)
+  require measured.is_in_range()
 
   claim (every grade in grades { not surely_belongs(grade, measured) }) == any j in 0..grades.size {
     any i in 0..j {

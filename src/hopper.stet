@@ -2,7 +2,7 @@
 // from what's left, so that together they weigh exactly what the parcel holds.
 import random
 import server/store
-import ./units { carat, Color, Tally, Weight }
+import ./units { carat, Color, color_range, Tally, Weight }
 
 // These limits are this machine's choices. Two of the heaviest stones still fit on the balance.
 const max_stones = 100_000
@@ -20,7 +20,8 @@ const longest_cubed = 5_500.pow(3)
 
 // What a stone is really like, with its length in micrometers. The machine only sees this through
 // its instruments.
-pub data Stone { weight: Weight, color: Color, length: Int } where has_stone_shape(weight, length)
+pub data Stone { weight: Weight, color: Color, length: Int }
+  where 0 <= color < color_range and has_stone_shape(weight, length)
 
 // Whether a stone of this shape would be 4.5 to 5.5 mm long at one carat. Telling two stones from
 // one relies on it. A length comes from a cube root, which proofs can't follow, so this is checked

@@ -30,9 +30,21 @@ pub fn inspect_load(boundaries: Boundaries, load: Load) -> Finding {
     }
   }
 
+  claim if result is :single(Inspected { measured, .. }) { measured.is_in_range() }
+
   // No stone is left borderline without a second pass.
   claim if result is :single(Inspected { measured, was_remeasured: false }) {
     any grade in boundaries.grades { surely_belongs(grade, measured) }
+  }
+
+  // Only a borderline stone gets one.
+  claim if result is :single(Inspected { was_remeasured: true, .. }) {
+    any instruments.measure(measured_load, pass, _) returned some(first) {
+      measured_load == load
+        and pass is :quick
+        and first.is_in_range()
+        and every grade in boundaries.grades { not surely_belongs(grade, first) }
+    }
   }
 
   prove if load.stones.size == 2 { is_long_pair(load.stones[0], load.stones[1]) } by {

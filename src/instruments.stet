@@ -31,6 +31,9 @@ pub fn measure(load: Load, pass: Pass, edit rng: random.Rng) -> Measurement? {
       and color.uncertainty <= (if pass is :quick { 10 } else { 3 })
   }
 
+  // No grade reaches past the instruments' range, so a reading that did would look borderline.
+  claim if result is some(measured) and load.stones.size == 1 { measured.is_in_range() }
+
   samples = pan_samples(load.stones.sum(stone => stone.weight), edit rng)
   weight =
     try balance.settle(samples, Stillness { swings: pass.swings, max_spread: pass.max_spread })

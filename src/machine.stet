@@ -104,6 +104,9 @@ pub fn Machine.feed(edit self) -> StoneRecord? {
     any inspection.inspect_load returned found { found == :single(record.inspected) }
   }
 
+  // It's within the instruments' range, where only spanning two grades leaves none certain.
+  claim if result is some(record) { record.inspected.measured.is_in_range() }
+
   // The tray that the record names gains the stone and its weight, and no other tray changes.
   claim if result is some(record) and old @parcel is some(before) and @parcel is some(after) {
     every at, tray in after.trays {

@@ -20,6 +20,15 @@ pub spec fn could_be(reading: Reading, value: Int) -> Bool {
 
 pub data Measurement { weight: Reading, color: Reading }
 
+// Whether every stone that could have given this measurement is within the instruments' range.
+pub spec fn Measurement.is_in_range(self) -> Bool {
+  is_within(@weight, weight_range) and is_within(@color, color_range)
+}
+
+spec fn is_within(reading: Reading, range: Int) -> Bool {
+  reading.uncertainty <= reading.value < range - reading.uncertainty
+}
+
 // A number of stones and their total weight, or the difference between two of those.
 pub data Tally { stones: Int = 0, weight: Weight = 0 }
 
