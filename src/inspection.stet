@@ -30,6 +30,7 @@ pub fn inspect_load(boundaries: Boundaries, load: Load) -> Finding {
     }
   }
 
+  // It's also within the range that the grades cover.
   claim if result is :single(Inspected { measured, .. }) { measured.is_in_range() }
 
   // No stone is left borderline without a second pass.

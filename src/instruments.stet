@@ -3,7 +3,7 @@ import math { tau }
 import random
 import ./balance { Stillness, swings_about }
 import ./hopper { Load }
-import ./units { could_be, Measurement, Reading, Weight }
+import ./units { color_range, could_be, Measurement, Reading, Weight }
 
 // Every load gets a quick pass. A careful one waits longer, and is more exact.
 pub table Pass | swings: Int | max_spread: Weight | color_uncertainty: Size {
@@ -40,10 +40,11 @@ pub fn measure(load: Load, pass: Pass, edit rng: random.Rng) -> Measurement? {
 
   uncertainty = pass.color_uncertainty
   color = load.stones.sum(stone => stone.color) / load.stones.size
-  Measurement {
-    weight,
-    color: Reading { value: color + rng.between(-uncertainty, uncertainty), uncertainty },
-  }
+  sensed = color + rng.between(-uncertainty, uncertainty)
+
+  // The sensor's scale ends, and no stone lies beyond it.
+  value = sensed.clamp(uncertainty, color_range - 1 - uncertainty)
+  Measurement { weight, color: Reading { value, uncertainty } }
 }
 
 fn pan_samples(weight: Weight, edit rng: random.Rng) -> List<Weight> {
