@@ -316,6 +316,17 @@ test "a supervisor who records the exact difference lets the parcel out" {
   })
 }
 
+test "a supervisor whose reason isn't in UTF-8 is told so, and can try again" {
+  with_held_parcel(() => {
+    log_in("neo")
+    e_acute_in_latin_1: [u8] = [0xe9]
+    request = concat(["SIGN P1 -1 -0.5989 counted again with Ren", e_acute_in_latin_1, "\n"])
+    expect write_bytes("neo", request, 1s).bytes().utf8_lossy()
+      == "ERR invalid a request has to be in UTF-8\n"
+    expect send("neo", "SIGN P1 -1 -0.5989 counted again with René") == "OK status=signed"
+  })
+}
+
 test "nobody else can record a difference, even while a supervisor is logged in" {
   with_held_parcel(() => {
     log_in("neo")
