@@ -1,4 +1,4 @@
-fn refusal(line: Str) -> Text {
+fn refusal(line: [u8]) -> Text {
   _ = parse(line) catch reason { return reason.reply() }
   "accepted"
 }
@@ -22,6 +22,13 @@ test "colors are whole numbers within the sensor's range" {
 
 test "no line makes the parser panic" (line: List<u8>) {
   _ = parse(line) catch _ { return }
+}
+
+test "a line's first word alone decides whether it's a command" (rest: List<u8>) {
+  for word in ["LOAD", "GRADES", "OPEN", "STATUS", "POLL", "REPORT", "LOGIN", "SIGN", "RELEASE"] {
+    expect not refusal(concat([word, " ", rest])).starts_with("ERR unknown ")
+    expect refusal(concat([word, "X ", rest])).starts_with("ERR unknown ")
+  }
 }
 
 // Random bytes seldom get past a line's first word.
