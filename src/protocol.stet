@@ -23,7 +23,9 @@ pub type Command =
 pub data Opening { id: Name, boundaries: Name, label: Tally, contents: Tally, seed: Int? = none }
 
 pub fn parse(line: [u8]) -> Request {
-  text = line.utf8() else fail Rejection.unknown
+  command = line.words().first()?.utf8() else fail Rejection.unknown
+  form = usage(command) else fail Rejection.unknown
+  text = line.utf8() else fail Rejection.invalid("a request has to be in UTF-8")
   words = text.words().list()
   match words[..] {
     ["LOAD", name, _, ..] =>
@@ -36,15 +38,15 @@ pub fn parse(line: [u8]) -> Request {
     ["POLL", id, after] => :query(:poll(parse_name(id), parse_number(after)))
     ["REPORT", id] => :query(:report(parse_name(id)))
     // A token may have spaces in it, so it's the rest of the line.
-    ["LOGIN", _, ..] => :log_in(text.trim().trim_prefix("LOGIN").trim())
+    ["LOGIN", _, ..] => :log_in(text.trim().trim_prefix(command).trim())
     ["SIGN", id, stones, carats, _, ..] =>
       :command(:sign(parse_name(id), parse_tally(stones, carats), parse_reason(words[4..])))
     ["RELEASE", id] => :command(:release(parse_name(id)))
-    [word, ..] if usage(word) is some(form) => fail Rejection.usage(form)
-    else => fail Rejection.unknown
+    else => fail Rejection.usage(form)
   }
 }
 
+// A word that isn't here isn't a command.
 table usage(command: Str) -> Str? {
   "LOAD"    => "LOAD boundaries grade:carats-carats:color-color ..."
   "GRADES"  => "GRADES boundaries"
