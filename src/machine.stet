@@ -99,9 +99,13 @@ pub fn Machine.feed(edit self) -> StoneRecord? {
       and could_be(record.inspected.measured.weight, old @hopper.left.weight - @hopper.left.weight)
   }
 
-  // The record holds just what the inspection found.
-  claim if result is some(record) {
-    any inspection.inspect_load returned found { found == :single(record.inspected) }
+  // The record holds just what was found by inspecting the hopper's load, for this parcel's grades.
+  claim if result is some(record) and @parcel is some(inside) {
+    any Hopper.feed returned fed {
+      any inspection.inspect_load(boundaries, inspected) returned found {
+        inspected == fed and boundaries == inside.boundaries and found == :single(record.inspected)
+      }
+    }
   }
 
   // It's within the instruments' range, where only spanning two grades leaves none certain.
