@@ -476,6 +476,21 @@ test "when two supervisors sign and release at once, each is done once" {
   })
 }
 
+test "a release whose caller has gone takes effect, and shows only once it's on disk" {
+  with_held_parcel(() => {
+    log_in("neo")
+    expect send("neo", sign_for_shortage) == "OK status=signed"
+    set_disk_fault(:slow(2s))
+    expect write_bytes("sorter", "RELEASE P1\n", 200ms).bytes().is_empty()
+    scenarios.close("sorter")
+    expect send("reader", "STATUS") == "OK status=signed parcel=P1 sorted=4"
+
+    wait(10s)
+    expect send("reader", "STATUS") == "OK status=empty"
+    expect send("reader", "REPORT P1").starts_with("OK lines=10 status=released ")
+  })
+}
+
 test "the server won't start without a supervisor whose name fits in a report" {
   settings: List<Str> = [
     each("OTHER=1", "SUPERVISORS=", "SUPERVISORS=\{}", "SUPERVISORS=a b:0123456789abcdef"),
@@ -519,6 +534,11 @@ test "whatever fails, a short parcel never leaves without its signature" {
       (report.contains("\nsigned by=neo "), report.contains("\nreleased at="))
     expect has_signature or not (has_left or signed == "OK status=signed")
     expect has_left or released != "OK status=released"
-    expect has_left == (send("reader", "STATUS") == "OK status=empty")
+
+    // A release that got no reply may still be on its way to the disk, and land between two reads.
+    wait(10s)
+    has_left_by_now = send("reader", "REPORT P1").contains("\nreleased at=")
+    expect has_left_by_now == (send("reader", "STATUS") == "OK status=empty")
+    expect has_left_by_now == has_left or (has_left_by_now and has_signature)
   })
 }
