@@ -1,10 +1,19 @@
 # Notes
 
 ## Open questions
+- **Should a token under 16 bytes stop the server from starting?** It only logs a warning. The
+  throttle is for each address, so a caller with many can guess a four-digit token in under a second.
+  And if a name and its token are swapped in `SUPERVISORS`, the name logs in, and the reply shows the
+  token. Refusing short tokens would end the first, and the second unless the name is 16 bytes or more.
 - **How much weight is "within tolerance"?** The spec gives no figure. It's 0.01 ct, plus 0.002 ct
-  times the square root of the label's count, rounded down. No caller can widen it.
+  times the square root of the label's count, rounded down. No caller can widen it. That's 0.642 ct
+  for 100,000 stones, so such a parcel still reconciles if a stone was swapped for one 0.4 ct lighter.
+  A much smaller figure would hold honest parcels, whose weight is typically off by 0.12 ct at that size.
 - **Who may sort?** The spec names only supervisors, so only they sign in. Anyone who can reach the
-  port may load boundaries, open a parcel, read results and release a parcel that's cleared.
+  port may load boundaries, open a parcel, read results and release a parcel that's cleared. No
+  record says who did. They can also fill the disk with boundaries, which have no quota.
+- **May a supervisor abandon a parcel?** Nobody can, so one mistaken or hostile `OPEN` of 100,000 stones
+  takes the machine for about six hours at the usual pace, even across a restart.
 - **Is hand review part of the machine?** It's taken to happen after the release. The review tray is
   locked and reconciled like any other, and there's no command to grade its stones.
 
@@ -28,8 +37,9 @@
   the first.
 - Two stones are told from one by a shadow that's too long for their weight. They go back to the
   hopper uncounted, and the next feed takes only one. So does a load on which the balance won't settle.
-- A parcel can't be abandoned partway, and even one that reconciles stays inside until it's released.
+- Even a parcel that reconciles stays inside until it's released.
 - A difference is recorded once, only for a held parcel, and with a reason of up to 500 bytes.
+- A request can be up to 16,390 bytes long, which is room for the longest token.
 - An address, even a local or private one, gets 30 wrong tokens and then one more every two seconds.
   A token of 16 bytes or more is never throttled, so a guesser can't lock its supervisor out.
 - If a stone can't be recorded, sorting pauses and is tried again every five seconds.
