@@ -500,6 +500,52 @@ test "the server won't start without a supervisor whose name fits in a report" {
   })
 }
 
+const short_token_error =
+  "error: SUPERVISORS: tokens need at least 16 bytes, and pairs go name:token"
+    + " (in JSON, each token maps to its name)\n"
+
+// The message is always the same and nothing else is printed, so it can't tell of a name or a
+// token.
+fn expect_short_token_refused(supervisors: Str) {
+  scenarios.run(main, autostart: false, settings: ["SUPERVISORS={supervisors}"], () => {
+    server = scenarios.start_command("--listen 127.0.0.1:8090")
+    expect server.wait_for_exit(5s) == 2
+    expect server.stderr() == short_token_error and server.stdout() == ""
+    expect not scenarios.main_host().edit_disk(disk => disk.is_folder("data"))
+  })
+}
+
+test "the server won't start with a short token, or with a name in a token's place" {
+  expect_short_token_refused(
+    each(
+      "neo:123456789012345",
+      "0123456789abcdef0123456789abcdef:neo",
+      "neo:1234567890123456,mpho:4821",
+      `{"4821":"keamogetse.molefe"}`,
+      // These are wrong in another way too, but it's the short token that explains them.
+      "neo:",
+      "0123456789abcdef0123456789abcdef+=:neo",
+      "0123456789abcdef:neo,fedcba9876543210:neo",
+      `{"neo":"0123456789abcdef","neo":"fedcba9876543210"}`,
+      // An escape counts as what it stands for.
+      ` {"\u0034\u0038\u0032\u0031":"keamogetse.molefe"} `,
+    )
+  )
+}
+
+test "a token of 16 bytes is enough, in either form" {
+  (supervisors, token) = each(
+    ("neo:1234567890123456", "1234567890123456"),
+    (`{"12345678,0123456":"neo"}`, "12345678,0123456"),
+    ("neo:12345678:0123456", "12345678:0123456"),
+    ("neo:éééééééé", "éééééééé"),
+  )
+  with_server(() => {
+    start(["SUPERVISORS={supervisors}"])
+    expect send("neo", "LOGIN {token}") == "OK supervisor=neo"
+  })
+}
+
 // Each of these runs many times, with a different fault inside `simulate`: a crash, a power loss, a
 // full disk or a failed sync, at each write in turn.
 
