@@ -546,6 +546,33 @@ test "a token of 16 bytes is enough, in either form" {
   })
 }
 
+// These make tokens on both sides of 16 bytes, with characters that are easy to miscount or to take
+// for the token's end. Only JSON can hold the last two.
+const token_marks: List<Text> = ["", ":", " ", "é", "\\", "\{", ",", "\""]
+
+type Mark = Int where 0 <= it < token_marks.size
+type Padding = Int where 12 <= it <= 20
+type TokenPlans = List<(Mark, Padding)> where 1 <= it.size <= 3
+
+test "the server starts exactly when every token has 16 bytes" (plans: TokenPlans, as_json: Bool) {
+  var names = Map<Text, Text>()
+  for at, (mark, padding) in plans {
+    names["{at}{token_marks[mark]}{"x".repeat(padding)}"] = "s{at}"
+  }
+
+  supervisors = if as_json or names.any((token, _) => token.has(',') or token.has('"')) {
+    json.encode(names)
+  } else {
+    names.map((token, name) => "{name}:{token}").join(",")
+  }
+
+  if names.any((token, _) => token.size < 16) { return expect_short_token_refused(supervisors) }
+  with_server(() => {
+    start(["SUPERVISORS={supervisors}"])
+    for token, name in names { expect send(name, "LOGIN {token}") == "OK supervisor={name}" }
+  })
+}
+
 // Each of these runs many times, with a different fault inside `simulate`: a crash, a power loss, a
 // full disk or a failed sync, at each write in turn.
 
