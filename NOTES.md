@@ -1,10 +1,6 @@
 # Notes
 
 ## Open questions
-- **Should a token under 16 bytes stop the server from starting?** It only logs a warning. The
-  throttle is for each address, so a caller with many can guess a four-digit token in under a second.
-  And if a name and its token are swapped in `SUPERVISORS`, the name logs in, and the reply shows the
-  token. Refusing short tokens would end the first, and the second unless the name is 16 bytes or more.
 - **How much weight is "within tolerance"?** The spec gives no figure. It's 0.01 ct, plus 0.002 ct
   times the square root of the label's count, rounded down. No caller can widen it. That's 0.642 ct
   for 100,000 stones, so such a parcel still reconciles if a stone was swapped for one 0.4 ct lighter.
@@ -26,6 +22,7 @@
 5. Boundaries with a gap or an overlap are never accepted.
 6. What's on record about a stone, a signature or a released parcel never changes.
 7. No reply, log line or saved record gives away a supervisor's token.
+8. The server never runs with a token under 16 bytes, and every token that it starts with can log in.
 
 ## Other rules
 - Names are 1 to 32 letters, digits and `- _ . /`, and case matters. No grade can be named `review`.

@@ -6,4 +6,5 @@ limits src/main.stet
   may read $BACKUP_SENT
   may edit $--data, data
   only src/supervisors may use auth.verify_token_text
+  only src/supervisors may use settings.Secret.expose
   nobody may use saved_state.Tx.skip_proof

@@ -359,16 +359,22 @@ fn try_token(token: Str) -> Bool {
 }
 
 test "any token that the server starts with can log in" (token: Text) {
-  with_server(() => { _ = try_token(token) })
+  with_server(() => {
+    _ = try_token(token)
+
+    // Few drawn ones are long enough by themselves.
+    _ = try_token("{token}0123456789abcdef{token}")
+  })
 }
 
 test "so can one with white space anywhere in it, or of the greatest length" {
   with_server(() => {
+    long = "0123456789abcdef"
     for space in [" ", "  ", "\t", "\r", "\n", "\u{b}", "\u{c}", "\u{a0}", "\u{2028}"] {
-      for token in ["a{space}b", "{space}a", "a{space}"] { _ = try_token(token) }
+      for token in ["{long}{space}b", "{space}{long}", "{long}{space}"] { _ = try_token(token) }
     }
 
-    expect try_token("a  b c")
+    expect try_token("{long}  b c")
     expect try_token("x".repeat(16_384))
     expect not try_token("x".repeat(16_385))
   })
@@ -378,12 +384,11 @@ const throttled = "ERR throttled too many wrong tokens have come from this addre
 
 test "wrong tokens end in a throttle, which lets one more through every two seconds" {
   with_held_parcel(() => {
-    start(["SUPERVISORS=neo:neo-0123456789abcdef,kago:4821"])
     replies = tasks.map_index(40, i => send("guesser-{i}", "LOGIN {i}"))
     expect replies.count(reply => reply.starts_with("ERR token ")) == 30
     expect replies.count(reply => reply == throttled) == 10
 
-    // A right guess now looks like a wrong one, but a long token isn't locked out.
+    // A guesser gets no further line run, but a supervisor isn't locked out.
     reply = write_bytes("guesser", "LOGIN 4821\n{sign_for_shortage}\n", 1s)
     expect reply.bytes() == "{throttled}\n"
     expect reply.is_closed()
@@ -393,7 +398,7 @@ test "wrong tokens end in a throttle, which lets one more through every two seco
     expect send("guesser", "LOGIN {" ".repeat(16)}4821{" ".repeat(16)}") == throttled
 
     wait(2s)
-    expect send("kago", "LOGIN 4821") == "OK supervisor=kago"
+    log_in("mpho")
     expect send("guesser", "LOGIN 40").starts_with("ERR token ")
     expect send("guesser", "LOGIN 41") == throttled
     expect send("sorter", "STATUS") == "OK status=held parcel=P1 sorted=4"
@@ -508,10 +513,11 @@ const short_token_error =
 // token.
 fn expect_short_token_refused(supervisors: Str) {
   scenarios.run(main, autostart: false, settings: ["SUPERVISORS={supervisors}"], () => {
-    server = scenarios.start_command("--listen 127.0.0.1:8090")
+    // A scene's disk starts with a folder named data, so this names another.
+    server = scenarios.start_command("--listen 127.0.0.1:8090 --data records")
     expect server.wait_for_exit(5s) == 2
     expect server.stderr() == short_token_error and server.stdout() == ""
-    expect not scenarios.main_host().edit_disk(disk => disk.is_folder("data"))
+    expect not scenarios.main_host().edit_disk(disk => disk.is_folder("records"))
   })
 }
 

@@ -1,5 +1,7 @@
 // Who may record a difference.
 import addr
+import json
+import settings
 import server/auth
 import server/auth_throttle
 import server/config
@@ -9,8 +11,16 @@ import ./units { Name }
 // Only `log_in` can make one. Tokens are fixed at startup, so it's good for a whole connection.
 pub check Supervisor { pub name: Name }
 
+// A shorter token could be guessed, or is a name that was put in its token's place.
+const min_token_size = 16
+
 // Without a supervisor, the first parcel that didn't reconcile could never leave.
 pub fn read_tokens() -> config.Tokens {
+  // The library only warns of a short token, and keeps just the hashes, so this reads them first.
+  if settings.secret("SUPERVISORS") is some(setting) {
+    for token in tokens_in(setting.expose()) { check_token(token) }
+  }
+
   tokens = config.tokens_from_env("SUPERVISORS")
   names = tokens.names()
   if names.is_empty() or names.any(name => Name.of(name) is none) {
@@ -21,6 +31,27 @@ pub fn read_tokens() -> config.Tokens {
   }
 
   tokens
+}
+
+// Leaves out what's neither JSON nor a pair, which `config.tokens_from_env` refuses.
+fn tokens_in(setting: Str) -> List<Text> {
+  if not setting.trim().starts_with("\{") {
+    return setting.split(',').filter_map(pair => "{try pair.cut(':').1}")
+  }
+
+  doc = json.parse_with(setting, json.Options { allow_duplicates: true }) catch _ { return [] }
+  members = doc.root().as_object() else panic("it began with a brace")
+  members.map(member => "{member.name}")
+}
+
+// The message shows no token and no name, since either could be the secret.
+fn check_token(token: Str) {
+  if token.size < min_token_size {
+    fail config.invalid(
+      "SUPERVISORS",
+      "tokens need at least {min_token_size} bytes, and pairs go name:token (in JSON, each token maps to its name)",
+    )
+  }
 }
 
 pub fn log_in(caller: addr.Addr, token: Str, tokens: config.Tokens) -> Supervisor {
