@@ -380,6 +380,10 @@ test "so can one with white space anywhere in it, or of the greatest length" {
   })
 }
 
+test "the server won't start with a token whose login would be taken for HTTP" {
+  with_server(() => { expect not try_token("0123456789abcdef HTTP/1.1") })
+}
+
 const throttled = "ERR throttled too many wrong tokens have come from this address"
 
 test "wrong tokens end in a throttle, which lets one more through every two seconds" {
