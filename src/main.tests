@@ -384,6 +384,17 @@ test "the server won't start with a token whose login would be taken for HTTP" {
   with_server(() => { expect not try_token("0123456789abcdef HTTP/1.1") })
 }
 
+test "a token that's shaped like any protocol's first line can log in, if the server starts" {
+  target = each("0123456789abcdef", "/0123456789abcdef", "http://a/0123456789", "01234567 89abcdef")
+  with_server(() => {
+    for protocol in ["HTTP", "http", "RTSP", "SIP"] {
+      for version in ["", "/", "/1.0", "/2", "/1.x", "/1.1 b"] {
+        _ = try_token("{target} {protocol}{version}")
+      }
+    }
+  })
+}
+
 const throttled = "ERR throttled too many wrong tokens have come from this address"
 
 test "wrong tokens end in a throttle, which lets one more through every two seconds" {
