@@ -37,6 +37,8 @@
 - Even a parcel that reconciles stays inside until it's released.
 - A difference is recorded once, only for a held parcel, and with a reason of up to 500 bytes.
 - A request can be up to 16,390 bytes long, which is room for the longest token.
+- The server won't start with a token that's one word and then an HTTP version, as in `… HTTP/1.1`,
+  because a connection that begins like a browser's is closed.
 - An address, even a local or private one, gets 30 wrong tokens and then one more every two seconds.
   A token of 16 bytes or more is never throttled, so a guesser can't lock its supervisor out.
 - If a stone can't be recorded, sorting pauses and is tried again every five seconds.

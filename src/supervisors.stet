@@ -52,6 +52,12 @@ fn check_token(token: Str) {
       "tokens need at least {min_token_size} bytes, and pairs go name:token (in JSON, each token maps to its name)",
     )
   }
+
+  // The listener would take this token's LOGIN for a browser's request, and close the connection.
+  if token.cut(' ').1?.strip_prefix("HTTP/") is some(version)
+      and version.bytes.all(c => c is '0'..='9' | '.') {
+    fail config.invalid("SUPERVISORS", "a token can't be one word and then an HTTP version")
+  }
 }
 
 pub fn log_in(caller: addr.Addr, token: Str, tokens: config.Tokens) -> Supervisor {
