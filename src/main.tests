@@ -327,6 +327,31 @@ test "a supervisor whose reason isn't in UTF-8 is told so, and can try again" {
   })
 }
 
+// Starts the server with neo logged in, and with P held because it was empty.
+fn with_empty_parcel(scenario: fn()) {
+  with_server(() => {
+    log_in("neo")
+    expect send("neo", "LOAD b all:0-100:0-1000") == "OK grades=1"
+    expect send("neo", "OPEN P b 1 1 inside=0,0").starts_with("OK seed=")
+    expect send("neo", "STATUS") == "OK status=held parcel=P sorted=0"
+    scenario()
+  })
+}
+
+test "a loss can't be signed for with a reason that says nothing" {
+  with_empty_parcel(() => {
+    for reason in ["\u{a0}", "\u{200b}", "\u{3000}", "..."] {
+      expect send("neo", "SIGN P -1 -1 {reason}")
+        == "ERR invalid a reason needs at least one letter or digit (A-Z, a-z or 0-9)"
+    }
+
+    expect send("neo", "RELEASE P")
+      == "ERR locked the trays differ from the label by stones=-1 carats=-1.0000"
+    expect send("neo", "SIGN P -1 -1 René found it empty") == "OK status=signed"
+    expect send("neo", "REPORT P").ends_with(" reason=René found it empty")
+  })
+}
+
 test "nobody else can record a difference, even while a supervisor is logged in" {
   with_held_parcel(() => {
     log_in("neo")
