@@ -29,9 +29,9 @@ fn emptied() -> State {
   state
 }
 
-fn State.sign_as(edit self, supervisor: Name) {
+fn State.sign_as(edit self, supervisor: Name, reason: Reason = "why") {
   difference = @parcel("P2").difference()
-  @machine.sign("P2", SignOff { supervisor, difference, reason: "why", at: Moment.epoch() })
+  @machine.sign("P2", SignOff { supervisor, difference, reason, at: Moment.epoch() })
 }
 
 fn signed_by(supervisor: Name, contents: Tally = one) -> State {
@@ -155,6 +155,12 @@ test "a signature can't be replaced or removed" {
     expect verdict(signed_by("neo"), state => { state.machine = other.machine })
       == "a signature never changes"
   }
+}
+
+test "a new signature needs a letter or a digit in its reason" {
+  expect verdict(sorted(one), state => state.sign_as("neo", "\u{a0}..."))
+    == "a new signature gives a reason"
+  expect verdict(sorted(one), state => state.sign_as("neo", "\u{a0}7")) == "allowed"
 }
 
 test "what's on record can't be changed or removed" {

@@ -33,6 +33,10 @@ pub State is saved_state.Stored {
       tx.keeps_rule("a signature never changes", keeps_signature(before.machine, after.machine))
     proved require kept_signature
 
+    kept_reason =
+      tx.keeps_rule("a new signature gives a reason", gives_reason(before.machine, after.machine))
+    proved require kept_reason
+
     kept_count =
       tx.keeps_rule("no stone appears or disappears", keeps_count(before.machine, after.machine))
     proved require kept_count
@@ -92,6 +96,13 @@ fn is_accounted_for(parcel: Parcel) -> Bool {
 fn keeps_signature(before: Machine, after: Machine) -> Bool {
   signed = before.parcel?.sign_off else return true
   after.parcel is none or after.parcel?.sign_off == signed
+}
+
+// A signature that was saved before this rule may have any reason.
+fn gives_reason(before: Machine, after: Machine) -> Bool {
+  if before.parcel?.sign_off is not none { return true }
+  signed = after.parcel?.sign_off else return true
+  signed.reason.bytes.any(c => c is 'A'..='Z' | 'a'..='z' | '0'..='9')
 }
 
 fn keeps_count(before: Machine, after: Machine) -> Bool {
