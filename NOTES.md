@@ -23,6 +23,7 @@
 6. What's on record about a stone, a signature or a released parcel never changes.
 7. No reply, log line or saved record gives away a supervisor's token.
 8. The server never runs with a token under 16 bytes, and every token that it starts with can log in.
+9. No new signature is recorded without a letter or a digit in its reason.
 
 ## Other rules
 - Names are 1 to 32 letters, digits and `- _ . /`, and case matters. No grade can be named `review`.
@@ -36,6 +37,7 @@
   hopper uncounted, and the next feed takes only one. So does a load on which the balance won't settle.
 - Even a parcel that reconciles stays inside until it's released.
 - A difference is recorded once, only for a held parcel, and with a reason of up to 500 bytes.
+- A signature that's already saved stays good, whatever its reason.
 - A request can be up to 16,390 bytes long, which is room for the longest token.
 - The server won't start with a token that's one word and then an HTTP version, as in `… HTTP/1.1`,
   because a connection that begins like a browser's is closed.

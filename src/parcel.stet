@@ -13,8 +13,14 @@ pub type Status =
   | signed      // They don't, and a supervisor has recorded the difference.
   | released    // The trays have been unlocked, and the parcel has left the machine.
 
+// Any reason that may be on record. Some old ones have no letter or digit.
 pub type Reason = Text
   where 1 <= it.size <= 500 and not it.char_list().any(c => c.is_unsafe_to_print())
+
+// A reason that a supervisor may sign with.
+pub type NewReason = Reason where has_letter_or_digit(it)
+
+pub fn has_letter_or_digit(text: Str) -> Bool { text.bytes.any(c => c.is_letter() or c.is_digit()) }
 
 pub data SignOff { supervisor: Name, difference: Tally, reason: Reason, at: Moment }
 

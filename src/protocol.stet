@@ -1,7 +1,7 @@
 // Parses a line into a request. README.md lists the commands.
 import ./grading { Band, Boundaries, Grade }
 import ./hopper
-import ./parcel { Reason }
+import ./parcel { has_letter_or_digit, NewReason }
 import ./rejection { Rejection }
 import ./units { Name, Tally, Weight }
 
@@ -16,7 +16,7 @@ pub type Query =
 pub type Command =
   | load(Boundaries)
   | open(Opening)
-  | sign(parcel: Name, difference: Tally, reason: Reason)
+  | sign(parcel: Name, difference: Tally, reason: NewReason)
   | release(parcel: Name)
 
 // `contents` is what the sealed parcel really holds, and `seed` chooses its made-up stones.
@@ -102,9 +102,13 @@ fn parse_opening(id: Str, boundaries: Str, label: Tally, options: [Str]) -> Open
   opening
 }
 
-fn parse_reason(words: [Str]) -> Reason {
-  Reason.of(words.join(" "))
-    else fail Rejection.invalid("a reason is up to 500 bytes of printable text")
+fn parse_reason(words: [Str]) -> NewReason {
+  text = words.join(" ")
+  if not has_letter_or_digit(text) {
+    fail Rejection.invalid("a reason needs at least one letter or digit (A-Z, a-z or 0-9)")
+  }
+
+  NewReason.of(text) else fail Rejection.invalid("a reason is up to 500 bytes of printable text")
 }
 
 // ## Grades

@@ -89,3 +89,14 @@ test "a difference needs a reason, which can't forge a line of the report" {
   expect refusal("SIGN P1 1 0.5 {"x".repeat(501)}").starts_with("ERR invalid a reason ")
   expect refusal("SIGN P1 1 0.5 a\u{1b}[2K").starts_with("ERR invalid a reason ")
 }
+
+const no_letter = "ERR invalid a reason needs at least one letter or digit (A-Z, a-z or 0-9)"
+
+test "one letter or digit makes a reason, and nothing else does" {
+  letters_and_digits = "ABCDEFGHIJKLMNOPQRSTUVWXYZabcdefghijklmnopqrstuvwxyz0123456789"
+  for code in 0..256 {
+    character = "{Char(u8(code))}"
+    expect refusal("SIGN P1 1 0.5 \u{a0}\u{200b} é{character}\u{3000} ٣石...")
+      == if letters_and_digits.contains(character) { "accepted" } else { no_letter }
+  }
+}

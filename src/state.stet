@@ -7,7 +7,7 @@ import server/store
 import ./grading { Boundaries }
 import ./hopper { Hopper }
 import ./machine { Machine, StoneRecord }
-import ./parcel { Parcel, Reason, SignOff }
+import ./parcel { NewReason, Parcel, SignOff }
 import ./rejection { Rejection }
 import ./supervisors { Supervisor }
 import ./units { Name, Tally }
@@ -63,7 +63,7 @@ pub fn State.sign(
   id: Name,
   by: Supervisor,
   difference: Tally,
-  reason: Reason,
+  reason: NewReason,
   now: Moment,
 ) {
   if @released.has(id) { fail Rejection.released }

@@ -1,5 +1,6 @@
 // These tests break each rule in `State.rules` on purpose, which the commands never do.
 import ./inspection { Inspected }
+import ./parcel { Reason }
 import ./samples { measured, standard }
 import ./units { carat }
 
