@@ -352,6 +352,33 @@ test "a loss can't be signed for with a reason that says nothing" {
   })
 }
 
+// The records of an earlier build, which let P be signed for with just a no-break space. The space
+// that the store had set aside is left out.
+const old_data = embed "../test/old_data/"
+
+test "a signature that was saved with a blank reason still reads, and lets its parcel out" {
+  settings: List<Str> = ["--listen", "127.0.0.1:8090", "SUPERVISORS=neo:neo-0123456789abcdef"]
+  scenarios.run(main, autostart: false, settings: settings, () => {
+    for (name, contents) in old_data { scenarios.write_file("data/{name}", contents) }
+    start([])
+    signature = "signed by=neo at=2027-01-07T21:46:03.845Z stones=-1 carats=-1.0000 reason=\u{a0}"
+    expect send("before", "REPORT P") == """
+      OK lines=7 status=signed parcel=P sorted=0
+      tray all stones=0 carats=0.0000
+      tray review stones=0 carats=0.0000
+      total stones=0 carats=0.0000
+      label stones=1 carats=1.0000
+      difference stones=-1 carats=-1.0000 tolerance=0.0120
+      run boundaries=b remeasured=0 doubles=0 unsettled=0
+      {signature}
+      """
+    expect send("before", "RELEASE P") == "OK status=released"
+
+    start([])
+    expect send("after", "REPORT P").contains("\n{signature}\nreleased at=")
+  })
+}
+
 test "nobody else can record a difference, even while a supervisor is logged in" {
   with_held_parcel(() => {
     log_in("neo")
