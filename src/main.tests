@@ -352,6 +352,19 @@ test "a loss can't be signed for with a reason that says nothing" {
   })
 }
 
+const blank_line_reply = "ERR usage a request begins with a command"
+
+test "a blank line doesn't log a supervisor out" {
+  with_empty_parcel(() => {
+    for line in ["", "  \r"] { expect send("neo", line) == blank_line_reply }
+    expect send("neo", "SIGN P -1 -1 seal broken") == "OK status=signed"
+
+    reply = write_bytes("neo", "status\n", 1s)
+    expect reply.bytes() == "ERR unknown there's no such command\n"
+    expect reply.is_closed()
+  })
+}
+
 // The records of an earlier build, which let P be signed for with just a no-break space. The space
 // that the store had set aside is left out.
 const old_data = embed "../test/old_data/"
