@@ -365,6 +365,17 @@ test "a blank line doesn't log a supervisor out" {
   })
 }
 
+type Blank = Int where 0 <= it < 3
+
+test "any blank line gets one reply, and leaves the connection as it was" (blanks: List<Blank>) {
+  line = blanks.map(at => " \t\r"[at]).utf8_lossy()
+  with_empty_parcel(() => {
+    requests = "{line}\nSIGN P -1 -1 seal broken"
+    expect send("sorter", requests).starts_with("{blank_line_reply}\nERR denied ")
+    expect send("neo", requests) == "{blank_line_reply}\nOK status=signed"
+  })
+}
+
 // The records of an earlier build, which let P be signed for with just a no-break space. The space
 // that the store had set aside is left out.
 const old_data = embed "../test/old_data/"

@@ -6,6 +6,7 @@ import net
 import server/config
 import server/listener
 import server/rules
+import server/saved_state
 import server/store
 import ./commands
 import ./protocol
@@ -56,6 +57,13 @@ fn respond(
   // A login's reply has the supervisor's name and nothing else.
   claim if succeeds {
     every supervisors.log_in returned known { result == "OK supervisor={known.name}" }
+  }
+
+  // A blank line is refused with a reminder, and changes neither the records nor the login.
+  claim if line.all(c => c is ' ' | '\t' | '\r') {
+    fails Rejection.usage("a request begins with a command")
+      and saved_state.Database.change never called
+      and identical(supervisor, old supervisor)
   }
 
   match protocol.parse(line) {
