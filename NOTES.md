@@ -24,6 +24,7 @@
 7. No reply, log line or saved record gives away a supervisor's token.
 8. The server never runs with a token under 16 bytes, and every token that it starts with can log in.
 9. No new signature is recorded without a letter or a digit in its reason.
+10. A blank line changes nothing, not even who is logged in.
 
 ## Other rules
 - Names are 1 to 32 letters, digits and `- _ . /`, and case matters. No grade can be named `review`.

@@ -22,7 +22,10 @@ pub type Command =
 // `contents` is what the sealed parcel really holds, and `seed` chooses its made-up stones.
 pub data Opening { id: Name, boundaries: Name, label: Tally, contents: Tally, seed: Int? = none }
 
+const blanks = ascii_set(" \t\r")
+
 pub fn parse(line: [u8]) -> Request {
+  if line.all(c => blanks.has(c)) { fail Rejection.usage("a request begins with a command") }
   command = line.words().first()?.utf8() else fail Rejection.unknown
   form = usage(command) else fail Rejection.unknown
   text = line.utf8() else fail Rejection.invalid("a request has to be in UTF-8")

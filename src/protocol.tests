@@ -31,6 +31,12 @@ test "a line's first word alone decides whether it's a command" (rest: List<u8>)
   }
 }
 
+test "only spaces, tabs and carriage returns make a line blank" {
+  expect refusal(" \t\r ") == "ERR usage a request begins with a command"
+  expect refusal(" {each("\u{0}", "\u{b}", "\u{c}", "\u{a0}", "status")} ")
+    .starts_with("ERR unknown ")
+}
+
 // Random bytes seldom get past a line's first word.
 test "no number makes the parser panic, wherever it stands" {
   numbers = [
