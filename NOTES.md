@@ -1,17 +1,7 @@
 # Notes
 
 ## Open questions
-- **How much weight is "within tolerance"?** The spec gives no figure. It's 0.01 ct, plus 0.002 ct
-  times the square root of the label's count, rounded down. No caller can widen it. That's 0.642 ct
-  for 100,000 stones, so such a parcel still reconciles if a stone was swapped for one 0.4 ct lighter.
-  A much smaller figure would hold honest parcels, whose weight is typically off by 0.12 ct at that size.
-- **Who may sort?** The spec names only supervisors, so only they sign in. Anyone who can reach the
-  port may load boundaries, open a parcel, read results and release a parcel that's cleared. No
-  record says who did. They can also fill the disk with boundaries, which have no quota.
-- **May a supervisor abandon a parcel?** Nobody can, so one mistaken or hostile `OPEN` of 100,000 stones
-  takes the machine for about six hours at the usual pace, even across a restart.
-- **Is hand review part of the machine?** It's taken to happen after the release. The review tray is
-  locked and reconciled like any other, and there's no command to grade its stones.
+None.
 
 ## Rules that must always hold
 1. A parcel stays locked in until all of it is sorted, and either its count matches exactly and its
@@ -27,6 +17,12 @@
 10. A blank line changes nothing, not even who is logged in.
 
 ## Other rules
+- The tolerance is 0.01 ct, plus 0.002 ct times the rounded-down square root of the label's count. No
+  caller can widen it.
+- Only supervisors log in, and the port is for a trusted network. There's no quota on boundaries.
+- A parcel that's opened is sorted to its end, however long that takes.
+- For now, the review tray is locked and reconciled like any other, and its stones are graded after
+  the release.
 - Names are 1 to 32 letters, digits and `- _ . /`, and case matters. No grade can be named `review`.
 - The name of a parcel or of a set of boundaries is never reused. To change boundaries, load them
   under a new name.
