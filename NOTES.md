@@ -15,14 +15,21 @@ None.
 8. The server never runs with a token under 16 bytes, and every token that it starts with can log in.
 9. No new signature is recorded without a letter or a digit in its reason.
 10. A blank line changes nothing, not even who is logged in.
+11. Only a released parcel's review stones are graded by hand, by a named supervisor, and only to a
+    grade that takes some weight and color within the stone's recorded uncertainty, ends included.
+12. An account's grades and pending stones always add up to the report's total exactly, in count and
+    weight.
+13. No decision is ever erased. A stone is assigned once, and corrected once at most.
+14. A closed account has nothing pending, and never changes.
 
 ## Other rules
 - The tolerance is 0.01 ct, plus 0.002 ct times the rounded-down square root of the label's count. No
   caller can widen it.
 - Only supervisors log in, and the port is for a trusted network. There's no quota on boundaries.
 - A parcel that's opened is sorted to its end, however long that takes.
-- For now, the review tray is locked and reconciled like any other, and its stones are graded after
-  the release.
+- Stones are compared by number, so `3 03` repeats one. Zero or a negative number gets `ERR stone`,
+  and a word that isn't a 64-bit whole number gets `ERR invalid`.
+- The name after `UNCLOSED` has to have a name's form, or it gets `ERR invalid`.
 - Names are 1 to 32 letters, digits and `- _ . /`, and case matters. No grade can be named `review`.
 - The name of a parcel or of a set of boundaries is never reused. To change boundaries, load them
   under a new name.
