@@ -1,7 +1,7 @@
 // Grading boundaries. Each grade is a rectangle, with weight on one side and color on the other.
 import server/store
 import ./rejection { Rejection }
-import ./units { Color, color_range, could_be, Measurement, Name, Weight, weight_range }
+import ./units { Color, color_range, could_be, Measurement, Name, Reading, Weight, weight_range }
 
 const max_grades = 64
 
@@ -105,12 +105,33 @@ fn Grade.covers(self, measured: Measurement) -> Bool {
 }
 
 // Whether a stone that could have given this measurement belongs to the grade.
-spec fn might_belong(grade: Grade, measured: Measurement) -> Bool {
+pub spec fn might_belong(grade: Grade, measured: Measurement) -> Bool {
   any weight: Int, color: Int {
     could_be(measured.weight, weight)
       and could_be(measured.color, color)
       and belongs(grade, weight, color)
   }
+}
+
+// Returns the grades that a person may give the stone, in the boundaries' order.
+pub fn Boundaries.possible_grades(self, measured: Measurement) -> List<Name> {
+  claim every name: Name { result.has(name) == @is_possible(name, measured) }
+
+  @grades.filter(grade => grade.touches(measured)).map(grade => grade.name)
+}
+
+pub spec fn Boundaries.is_possible(self, name: Name, measured: Measurement) -> Bool {
+  any grade in @grades { grade.name == name and might_belong(grade, measured) }
+}
+
+fn Grade.touches(self, measured: Measurement) -> Bool {
+  claim result == might_belong(self, measured)
+
+  @weight.touches(measured.weight) and @color.touches(measured.color)
+}
+
+fn Band.touches(self, reading: Reading) -> Bool {
+  @from <= reading.value + reading.uncertainty and reading.value - reading.uncertainty < @to
 }
 
 // With accepted boundaries, a grade that's possible is certain unless another is possible too. So a

@@ -51,3 +51,13 @@ test "a stone is borderline as soon as its uncertainty reaches another grade" {
 test "a color boundary doesn't matter to a stone whose grade takes both colors" {
   expect standard().grade_of(measured(3_000, 400)) == 0
 }
+
+test "a grade is possible as soon as either end of the uncertainty reaches it" {
+  boundaries = standard()
+  expect boundaries.possible_grades(measured(4_994, 100)) == ["small"]
+  expect boundaries.possible_grades(measured(4_995, 100)) == ["small", "white"]
+  expect boundaries.possible_grades(measured(5_004, 404)) == ["small", "white", "tinted"]
+  expect boundaries.possible_grades(measured(5_005, 394)) == ["white"]
+  expect boundaries.possible_grades(measured(5_005, 395)) == ["white", "tinted"]
+  expect boundaries.possible_grades(measured(5_005, 405)) == ["tinted"]
+}

@@ -712,3 +712,85 @@ test "whatever fails, a short parcel never leaves without its signature" {
     expect has_left_by_now == has_left or (has_left_by_now and has_signature)
   })
 }
+
+// ## Hand grading
+
+// Starts the server with neo logged in, and with GB-001 held. Its stone 3 is in review.
+fn with_review_stone(scenario: fn()) {
+  with_machine(() => {
+    start(["--listen", "127.0.0.1:8090", "--pace", "0s"])
+    log_in("neo")
+    sort("GB-001 standard 5 3 inside=4,2.4 seed=228")
+    scenario()
+  })
+}
+
+// The same, once GB-001 has been signed for and released.
+fn with_released_parcel(scenario: fn()) {
+  with_review_stone(() => {
+    expect send("neo", "SIGN GB-001 -1 -0.5989 one short") == "OK status=signed"
+    expect send("neo", "RELEASE GB-001") == "OK status=released"
+    scenario()
+  })
+}
+
+// Opens a parcel, and waits until it's sorted.
+fn sort(opening: Str) {
+  expect send("neo", "OPEN {opening}").starts_with("OK seed=")
+  while send("neo", "STATUS").starts_with("OK status=sorting ") { wait(1s) }
+}
+
+const stone_3 = "stone 3 tray=review carats=0.6014+-0.0005 color=397+-3 passes=2"
+
+// Stone 3 just reaches e, c and b, and just misses d and a.
+const load_edge = "LOAD edge e:0.6019-100:0-1000 d:0-0.6019:401-1000 c:0-0.6019:400-401"
+  + " b:0-0.6019:394-400 a:0-0.6019:0-394"
+
+// Every stone of 0.02 ct goes to review.
+const load_fine = "LOAD fine light:0-0.02:0-1000 heavy:0.02-100:0-1000"
+
+test "a parcel's review stones are listed with their possible grades, even while it's inside" {
+  with_review_stone(() => {
+    expect send("sorter", "REVIEW GB-001") == """
+      OK lines=1 status=held parcel=GB-001 sorted=4
+      {stone_3} could=white,tinted
+      """
+    expect listed("REVIEW GB-001 2").size == 1 and listed("REVIEW GB-001 3") == []
+    expect send("sorter", "REVIEW nope").starts_with("ERR missing ")
+  })
+}
+
+test "a review lists just the review stones of its own parcel" {
+  with_large_parcel(() => {
+    polled = listed("POLL P1") + listed("POLL P1 500")
+    expect listed("REVIEW P1").map(line => "{line.cut_text(" could=").0}")
+      == polled.filter(line => field(line, "tray") == "review")
+    expect listed("REVIEW P0") == [] and listed("REVIEW P10 -1") == []
+  })
+}
+
+test "a review stops at 500 stones" {
+  with_released_parcel(() => {
+    expect send("neo", load_fine) == "OK grades=2"
+    sort("BIG fine 1200 24 seed=1")
+    for (after, first, count) in [
+      ("", 1, 500),
+      ("1000", 1_001, 200),
+      ("1200", 0, 0),
+      ("-9223372036854775808", 1, 500),
+      ("9223372036854775807", 0, 0),
+    ] {
+      numbers = listed("REVIEW BIG {after}").map(line => line.words().get(1)?.to_int() else 0)
+      expect numbers == List.filled_by(count, at => first + at)
+    }
+  })
+}
+
+test "the ends of a stone's uncertainty count toward its possible grades" {
+  with_released_parcel(() => {
+    expect send("neo", load_edge) == "OK grades=5"
+    sort("a1 edge 4 2.4 seed=228")
+    expect send("neo", "RELEASE a1") == "OK status=released"
+    expect listed("REVIEW a1") == ["{stone_3} could=e,c,b"]
+  })
+}

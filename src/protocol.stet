@@ -12,6 +12,7 @@ pub type Query =
   | status
   | poll(parcel: Name, after: Int)
   | report(parcel: Name)
+  | review(parcel: Name, after: Int)
 
 pub type Command =
   | load(Boundaries)
@@ -45,6 +46,8 @@ pub fn parse(line: [u8]) -> Request {
     ["SIGN", id, stones, carats, _, ..] =>
       :command(:sign(parse_name(id), parse_tally(stones, carats), parse_reason(words[4..])))
     ["RELEASE", id] => :command(:release(parse_name(id)))
+    ["REVIEW", id] => :query(:review(parse_name(id), 0))
+    ["REVIEW", id, after] => :query(:review(parse_name(id), parse_number(after)))
     else => fail Rejection.usage(form)
   }
 }
@@ -60,6 +63,7 @@ table usage(command: Str) -> Str? {
   "LOGIN"   => "LOGIN token"
   "SIGN"    => "SIGN parcel stones carats reason ..."
   "RELEASE" => "RELEASE parcel"
+  "REVIEW"  => "REVIEW parcel [after]"
   else      => none
 }
 

@@ -24,8 +24,12 @@ test "no line makes the parser panic" (line: List<u8>) {
   _ = parse(line) catch _ { return }
 }
 
+const command_words: List<Text> = [
+  "LOAD", "GRADES", "OPEN", "STATUS", "POLL", "REPORT", "LOGIN", "SIGN", "RELEASE", "REVIEW",
+]
+
 test "a line's first word alone decides whether it's a command" (rest: List<u8>) {
-  for word in ["LOAD", "GRADES", "OPEN", "STATUS", "POLL", "REPORT", "LOGIN", "SIGN", "RELEASE"] {
+  for word in command_words {
     expect not refusal(concat([word, " ", rest])).starts_with("ERR unknown ")
     expect refusal(concat([word, "X ", rest])).starts_with("ERR unknown ")
   }
@@ -51,6 +55,7 @@ test "no number makes the parser panic, wherever it stands" {
         "SIGN P1 {a} {b} why",
         "LOAD a all:0-{a}:0-{b}",
         "POLL P1 {a}",
+        "REVIEW P1 {a}",
       ] {
         reply = refusal(line)
         expect reply == "accepted"

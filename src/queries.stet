@@ -7,7 +7,7 @@ import ./protocol { Query }
 import ./state { State }
 import ./units { amounts, carats, Measurement }
 
-const stones_per_poll = 500
+const page_size = 500
 
 // Returns the reply.
 pub fn run(state: State, query: Query) -> Text {
@@ -18,13 +18,16 @@ pub fn run(state: State, query: Query) -> Text {
       parcel = state.machine.parcel else return "OK status=empty"
       "OK {progress(parcel)}"
     }
-    :poll(id, after) => listing(
-      progress(state.parcel(id)),
-      state.stones_after(id, after, stones_per_poll).map(stone_line),
-    )
+    :poll(id, after) =>
+      listing(progress(state.parcel(id)), state.stones_after(id, after, page_size).map(stone_line))
     :report(id) => {
       parcel = state.parcel(id)
       listing(progress(parcel), reconciliation(parcel))
+    }
+    :review(id, after) => {
+      parcel = state.parcel(id)
+      stones = state.review_stones_after(id, after, page_size)
+      listing(progress(parcel), stones.map(stone => review_line(parcel, stone)))
     }
   }
 }
@@ -48,6 +51,11 @@ fn stone_line(stone: StoneRecord) -> Text {
   Inspected { measured: Measurement { weight, color }, was_remeasured } = stone.inspected
   "stone {stone.number} tray={stone.tray} carats={carats(weight.value)}+-{carats(weight.uncertainty)}"
     + " color={color.value}+-{color.uncertainty} passes={if was_remeasured { 2 } else { 1 }}"
+}
+
+fn review_line(parcel: Parcel, stone: StoneRecord) -> Text {
+  possible = parcel.boundaries.possible_grades(stone.inspected.measured)
+  "{stone_line(stone)} could={possible.join(",")}"
 }
 
 fn reconciliation(parcel: Parcel) -> List<Text> {

@@ -12,12 +12,21 @@ import ./rejection { Rejection }
 import ./supervisors { Supervisor }
 import ./units { Name, Tally }
 
+// `in_review` finds a parcel's review stones without reading its others.
+data StoneIndexes { in_review: store.Index<Name> }
+
+StoneIndexes is store.Indexes<(Name, Int), StoneRecord> {
+  fn add_keys(edit self, key: (Name, Int), stone: StoneRecord) {
+    if stone.tray == grading.review { @in_review.add(key.0) }
+  }
+}
+
 pub type State {
   pub readonly machine: Machine = Machine(),
   boundaries: store.Table<Name, Boundaries, store.OnDisk> = store.Table(),
   released: store.Table<Name, Parcel, store.OnDisk> = store.Table(),
   // A stone is found by its parcel and its number.
-  stones: store.Table<(Name, Int), StoneRecord, store.OnDisk> = store.Table(),
+  stones: store.Table<(Name, Int), StoneRecord, store.OnDisk, StoneIndexes> = store.Table(),
 }
 
 pub State is store.Tables
@@ -79,4 +88,10 @@ pub fn State.parcel(self, id: Name) -> Parcel { @released.get(id) else @machine.
 
 pub fn State.stones_after(self, id: Name, number: Int, limit: Int) -> List<StoneRecord> {
   @stones.all().under(id).after((id, number)).limit(limit).values()
+}
+
+// ## Hand grading
+
+pub fn State.review_stones_after(self, id: Name, number: Int, limit: Int) -> List<StoneRecord> {
+  @stones.all_with_key(it => it.in_review, id).after((id, number)).limit(limit).values()
 }
