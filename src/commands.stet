@@ -75,5 +75,9 @@ pub fn run(edit state: State, command: Command, supervisor: Supervisor?, now: Mo
       state.release(id, now)
       "OK status=released"
     }
+    :assign(id, grade, stones) => {
+      state.assign(id, supervisor else fail Rejection.denied, grade, stones, now)
+      "OK pending={state.pending_count(id)}"
+    }
   }
 }

@@ -46,6 +46,8 @@ pub fn Boundaries.new(name: Name, grades: [Grade]) -> Boundaries fails Rejection
   Boundaries { name, grades: copy grades }
 }
 
+pub fn Boundaries.has_grade(self, name: Name) -> Bool { @grades.any(grade => grade.name == name) }
+
 spec fn are_named_apart(grades: [Grade]) -> Bool {
   every j in 0..grades.size {
     grades[j].name != review and every i in 0..j { grades[i].name != grades[j].name }

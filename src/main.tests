@@ -1,6 +1,7 @@
 // These tests run the real main on a simulated network, disk and clock.
 import json
 import tasks
+import time
 import server/scenarios {
   checkpoint, power_loss, send_sigterm, set_disk_fault, start, wait, write_bytes,
 }
@@ -792,5 +793,80 @@ test "the ends of a stone's uncertainty count toward its possible grades" {
     sort("a1 edge 4 2.4 seed=228")
     expect send("neo", "RELEASE a1") == "OK status=released"
     expect listed("REVIEW a1") == ["{stone_3} could=e,c,b"]
+    expect_refusals("neo", [
+      ("ASSIGN a1 a 3", "outside"),
+      ("ASSIGN a1 d 3", "outside"),
+      ("ASSIGN a1 white 3", "missing"),
+    ])
+    expect send("neo", "ASSIGN a1 e 3") == "OK pending=0"
   })
 }
+
+// Each is a request, and the word that it's refused with.
+fn expect_refusals(caller: Str, refusals: [(Str, Str)]) {
+  for (request, word) in refusals {
+    reply = write_bytes(caller, "{request}\n", 10s)
+    expect reply.bytes().utf8_lossy().starts_with("ERR {word} ") and not reply.is_closed()
+  }
+}
+
+// Puts TIME in place of each time, which has to be in the report's form.
+fn without_times(line: Str) -> Text {
+  line.split(' ')
+    .map(word => {
+      if word.cut('=') is ("at" | "was_at", some(stamp)) {
+        expect time.parse(stamp) is some(moment) and "{moment}" == stamp
+        word.replace(stamp, "TIME")
+      } else {
+        "{word}"
+      }
+    })
+    .join(" ")
+}
+
+test "nothing is graded by hand until its parcel is released" {
+  with_review_stone(() => {
+    too_early: List<(Str, Str)> = [
+      ("ASSIGN GB-001 white 3", "inside"),
+      ("ASSIGN GB-001 nope 9", "inside"),
+    ]
+    expect_refusals("neo", too_early)
+    expect send("neo", "SIGN GB-001 -1 -0.5989 one short") == "OK status=signed"
+    expect_refusals("neo", too_early)
+  })
+}
+
+// GB-001 has just been released.
+fn try_faulty_requests() {
+  expect_refusals("sorter", [
+    ("ASSIGN GB-001 white 3 3", "invalid"),
+    ("ASSIGN GB-001 white 3", "denied"),
+    ("ASSIGN nope white 3", "denied"),
+  ])
+  expect_refusals("neo", [
+    ("ASSIGN nope white 3", "missing"),
+    ("ASSIGN GB-001 review 3", "missing"),
+    ("ASSIGN GB-001 nope 1", "missing"),
+    ("ASSIGN GB-001 white", "usage"),
+    ("ASSIGN GB-001 white 3 3", "invalid"),
+    ("ASSIGN GB-001 white 0", "stone"),
+    ("ASSIGN GB-001 white 5", "stone"),
+  ])
+  expect send("neo", "ASSIGN GB-001 white 3 1") == "ERR stone the review tray has no stone 1"
+  expect send("neo", "ASSIGN GB-001 small 3 1") == "ERR outside stone 3 could only be white,tinted"
+  expect listed("REVIEW GB-001") == ["{stone_3} could=white,tinted"]
+}
+
+test "a faulty request gets the first refusal that applies, and changes nothing" {
+  with_released_parcel(try_faulty_requests)
+}
+
+fn assign_stone_3() {
+  expect send("neo", "ASSIGN GB-001 white 3") == "OK pending=0"
+  expect send("neo", "ASSIGN GB-001 white 3") == "ERR graded stone 3 is already in white"
+  expect_refusals("neo", [("ASSIGN GB-001 small 3", "graded")])
+  expect listed("REVIEW GB-001").map(without_times)
+    == ["{stone_3} could=white,tinted grade=white by=neo at=TIME"]
+}
+
+test "a stone is assigned once, in the supervisor's name" { with_released_parcel(assign_stone_3) }

@@ -116,6 +116,8 @@ pub fn Parcel.total(self) -> Tally {
   Tally { stones: @trays.sum(tray => tray.stones), weight: @trays.sum(tray => tray.weight) }
 }
 
+pub fn Parcel.review_tray(self) -> Tally { @trays[@boundaries.grades.size] }
+
 // How much more the trays hold than the label says. A shortage is negative.
 pub fn Parcel.difference(self) -> Tally {
   total = @total()

@@ -19,6 +19,13 @@ pub type Command =
   | open(Opening)
   | sign(parcel: Name, difference: Tally, reason: NewReason)
   | release(parcel: Name)
+  | assign(parcel: Name, grade: Name, stones: Batch)
+
+// The numbers of stones that are graded together.
+pub type Batch = List<Int>
+  where 1 <= it.size <= 500 and every j in 0..it.size {
+    every i in 0..j { it[i] != it[j] }
+  }
 
 // `contents` is what the sealed parcel really holds, and `seed` chooses its made-up stones.
 pub data Opening { id: Name, boundaries: Name, label: Tally, contents: Tally, seed: Int? = none }
@@ -48,6 +55,8 @@ pub fn parse(line: [u8]) -> Request {
     ["RELEASE", id] => :command(:release(parse_name(id)))
     ["REVIEW", id] => :query(:review(parse_name(id), 0))
     ["REVIEW", id, after] => :query(:review(parse_name(id), parse_number(after)))
+    ["ASSIGN", id, grade, _, ..] =>
+      :command(:assign(parse_name(id), parse_name(grade), parse_batch(words[3..])))
     else => fail Rejection.usage(form)
   }
 }
@@ -64,6 +73,7 @@ table usage(command: Str) -> Str? {
   "SIGN"    => "SIGN parcel stones carats reason ..."
   "RELEASE" => "RELEASE parcel"
   "REVIEW"  => "REVIEW parcel [after]"
+  "ASSIGN"  => "ASSIGN parcel grade stone ..."
   else      => none
 }
 
@@ -116,6 +126,11 @@ fn parse_reason(words: [Str]) -> NewReason {
   }
 
   NewReason.of(text) else fail Rejection.invalid("a reason is up to 500 bytes of printable text")
+}
+
+fn parse_batch(words: [Str]) -> Batch {
+  Batch.of(words.map(parse_number))
+    else fail Rejection.invalid("up to 500 different stones can be assigned at once")
 }
 
 // ## Grades

@@ -26,6 +26,7 @@ test "no line makes the parser panic" (line: List<u8>) {
 
 const command_words: List<Text> = [
   "LOAD", "GRADES", "OPEN", "STATUS", "POLL", "REPORT", "LOGIN", "SIGN", "RELEASE", "REVIEW",
+  "ASSIGN",
 ]
 
 test "a line's first word alone decides whether it's a command" (rest: List<u8>) {
@@ -56,6 +57,7 @@ test "no number makes the parser panic, wherever it stands" {
         "LOAD a all:0-{a}:0-{b}",
         "POLL P1 {a}",
         "REVIEW P1 {a}",
+        "ASSIGN P1 white {a} {b}",
       ] {
         reply = refusal(line)
         expect reply == "accepted"
@@ -109,5 +111,14 @@ test "one letter or digit makes a reason, and nothing else does" {
     character = "{Char(u8(code))}"
     expect refusal("SIGN P1 1 0.5 \u{a0}\u{200b} é{character}\u{3000} ٣石...")
       == if letters_and_digits.contains(character) { "accepted" } else { no_letter }
+  }
+}
+
+test "an assignment has 1 to 500 different stones" {
+  most = List.filled_by(500, at => "{at + 1}").join(" ")
+  expect refusal("ASSIGN P1 white {most}") == "accepted"
+  expect refusal("ASSIGN P1 white").starts_with("ERR usage ASSIGN ")
+  for stones in ["{most} 501", "3 3", "3 1 03", "3 x"] {
+    expect refusal("ASSIGN P1 white {stones}").starts_with("ERR invalid ")
   }
 }

@@ -1,5 +1,6 @@
 // The requests that only read.
 import ./grading { Grade }
+import ./hand_grading { Decision, HandGrade }
 import ./inspection { Inspected }
 import ./machine { StoneRecord }
 import ./parcel { Parcel, SignOff }
@@ -27,7 +28,10 @@ pub fn run(state: State, query: Query) -> Text {
     :review(id, after) => {
       parcel = state.parcel(id)
       stones = state.review_stones_after(id, after, page_size)
-      listing(progress(parcel), stones.map(stone => review_line(parcel, stone)))
+      listing(
+        progress(parcel),
+        stones.map(stone => review_line(parcel, stone, state.hand_grade(id, stone.number))),
+      )
     }
   }
 }
@@ -53,9 +57,13 @@ fn stone_line(stone: StoneRecord) -> Text {
     + " color={color.value}+-{color.uncertainty} passes={if was_remeasured { 2 } else { 1 }}"
 }
 
-fn review_line(parcel: Parcel, stone: StoneRecord) -> Text {
+fn review_line(parcel: Parcel, stone: StoneRecord, hand_grade: HandGrade?) -> Text {
   possible = parcel.boundaries.possible_grades(stone.inspected.measured)
-  "{stone_line(stone)} could={possible.join(",")}"
+  var line = "{stone_line(stone)} could={possible.join(",")}"
+  graded = hand_grade else return line
+  Decision { grade, supervisor, at } = graded.assigned
+  line.add(" grade={grade} by={supervisor} at={at}")
+  line
 }
 
 fn reconciliation(parcel: Parcel) -> List<Text> {

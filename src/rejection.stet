@@ -18,6 +18,10 @@ pub type Rejection =
   | denied
   | cleared
   | mismatch(difference: Tally)
+  | inside
+  | not_in_review(stone: Int)
+  | graded(stone: Int, grade: Name)
+  | outside(stone: Int, possible: List<Name>)
 
 // The first word is for programs, and the rest is for people.
 pub fn Rejection.reply(self) -> Text {
@@ -39,6 +43,10 @@ pub fn Rejection.reply(self) -> Text {
     :denied => "ERR denied only a supervisor who has logged in may do that"
     :cleared => "ERR cleared the parcel can already be released"
     :mismatch(difference) => "ERR mismatch the difference to record is {amounts(difference)}"
+    :inside => "ERR inside the parcel hasn't been released"
+    :not_in_review(stone) => "ERR stone the review tray has no stone {stone}"
+    :graded(stone, grade) => "ERR graded stone {stone} is already in {grade}"
+    :outside(stone, possible) => "ERR outside stone {stone} could only be {possible.join(",")}"
   }
 }
 

@@ -5,6 +5,7 @@ part state_rules
 import server/saved_state
 import server/store
 import ./grading { Boundaries }
+import ./hand_grading { Decision, HandGrade }
 import ./hopper { Hopper }
 import ./machine { Machine, StoneRecord }
 import ./parcel { NewReason, Parcel, SignOff }
@@ -27,6 +28,8 @@ pub type State {
   released: store.Table<Name, Parcel, store.OnDisk> = store.Table(),
   // A stone is found by its parcel and its number.
   stones: store.Table<(Name, Int), StoneRecord, store.OnDisk, StoneIndexes> = store.Table(),
+  // These have their stones' keys. A review stone that isn't here is pending.
+  hand_grades: store.Table<(Name, Int), HandGrade, store.OnDisk> = store.Table(),
 }
 
 pub State is store.Tables
@@ -94,4 +97,38 @@ pub fn State.stones_after(self, id: Name, number: Int, limit: Int) -> List<Stone
 
 pub fn State.review_stones_after(self, id: Name, number: Int, limit: Int) -> List<StoneRecord> {
   @stones.all_with_key(it => it.in_review, id).after((id, number)).limit(limit).values()
+}
+
+pub fn State.hand_grade(self, id: Name, number: Int) -> HandGrade? {
+  @hand_grades.get((id, number))
+}
+
+pub fn State.pending_count(self, id: Name) -> Int {
+  @parcel(id).review_tray().stones - @hand_grades.count_under(id)
+}
+
+pub fn State.assign(edit self, id: Name, by: Supervisor, grade: Name, numbers: [Int], now: Moment) {
+  parcel = @parcel_to_grade(id)
+  if not parcel.boundaries.has_grade(grade) { fail Rejection.missing(grade) }
+  assigned = Decision { grade, supervisor: by.name, at: now }
+  for number in numbers {
+    stone = @review_stone(id, number)
+    if @hand_grade(id, number) is some(graded) {
+      fail Rejection.graded(number, graded.assigned.grade)
+    }
+
+    hand_grading.check_possible(parcel.boundaries, grade, stone)
+    @hand_grades.insert((id, number), HandGrade { assigned })
+  }
+}
+
+fn State.parcel_to_grade(self, id: Name) -> Parcel {
+  parcel = @parcel(id)
+  if not @released.has(id) { fail Rejection.inside }
+  parcel
+}
+
+fn State.review_stone(self, id: Name, number: Int) -> StoneRecord {
+  if @stones.get((id, number)) is some(stone) and stone.tray == grading.review { return stone }
+  fail Rejection.not_in_review(number)
 }

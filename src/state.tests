@@ -174,3 +174,54 @@ test "what's on record can't be changed or removed" {
   expect verdict(opened(), state => state.boundaries.remove("standard"))
     == "loaded boundaries never change"
 }
+
+// ## Hand grading
+
+// P3 is sorted and still inside. Its stone 3 is in review, and could be white or tinted.
+fn with_review_stone() -> State {
+  four = Tally { stones: 4, weight: 24_000 }
+  var state = emptied()
+  state.open("P3", four, "standard", Hopper(four, 228))
+  while state.machine.is_sorting() { state.feed() }
+  state
+}
+
+fn pending() -> State {
+  var state = with_review_stone()
+  state.release("P3", Moment.epoch())
+  state
+}
+
+fn decision(grade: Name, supervisor: Name = "neo") -> Decision {
+  Decision { grade, supervisor, at: Moment.epoch() }
+}
+
+fn State.grade_as(edit self, grade: Name, number: Int = 3, supervisor: Name = "neo") {
+  @hand_grades.put(("P3", number), HandGrade { assigned: decision(grade, supervisor) })
+}
+
+fn assigned() -> State {
+  var state = pending()
+  state.grade_as("white")
+  state
+}
+
+const possible_rule =
+  "only a released parcel's review stone gets a hand grade, and only a possible one"
+
+test "a hand grade has to be a possible one, for a review stone that has left the machine" {
+  expect verdict(pending(), state => state.grade_as("white")) == "allowed"
+  expect verdict(with_review_stone(), state => state.grade_as("white")) == possible_rule
+  expect verdict(pending(), state => state.grade_as("small")) == possible_rule
+  expect verdict(pending(), state => state.grade_as("review")) == possible_rule
+  expect verdict(pending(), state => state.grade_as("tinted", 1)) == possible_rule
+  expect verdict(pending(), state => state.grade_as("tinted", 5)) == possible_rule
+}
+
+const decision_rule = "no decision is erased"
+
+test "an assignment can't be replaced or removed" {
+  expect verdict(assigned(), state => state.grade_as("tinted")) == decision_rule
+  expect verdict(assigned(), state => state.grade_as("white", supervisor: "mpho")) == decision_rule
+  expect verdict(assigned(), state => state.hand_grades.remove(("P3", 3))) == decision_rule
+}

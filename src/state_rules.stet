@@ -46,6 +46,15 @@ pub State is saved_state.Stored {
       trays_match_records(before, after),
     )
     proved require kept_trays
+
+    kept_possible = tx.keeps_rule(
+      "only a released parcel's review stone gets a hand grade, and only a possible one",
+      grades_only_as_possible(before, after),
+    )
+    proved require kept_possible
+
+    kept_decisions = tx.keeps_rule("no decision is erased", keeps_decisions(before, after))
+    proved require kept_decisions
   }
 }
 
@@ -144,4 +153,20 @@ fn gains_only(was: Parcel, now: Parcel, stone: StoneRecord) -> Bool {
 
 fn is_named(boundaries: Boundaries, tray: Int, name: Str) -> Bool {
   if boundaries.grades.get(tray) is some(grade) { name == grade.name } else { name == "review" }
+}
+
+// ## Hand grading
+
+fn grades_only_as_possible(before: State, after: State) -> Bool {
+  after.hand_grades.all_changes(before.hand_grades, (key, _, row) => {
+    graded = row else return true
+    before.released.get(key.0) is some(parcel)
+      and before.stones.get(key) is some(stone)
+      and stone.tray == "review"
+      and parcel.boundaries.possible_grades(stone.inspected.measured).has(graded.assigned.grade)
+  })
+}
+
+fn keeps_decisions(before: State, after: State) -> Bool {
+  after.hand_grades.all_old_rows(before.hand_grades, _ => false)
 }

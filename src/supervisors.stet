@@ -1,4 +1,4 @@
-// Who may record a difference.
+// Who may record a difference, or grade by hand.
 import addr
 import json
 import settings

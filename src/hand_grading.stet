@@ -1,0 +1,15 @@
+// What supervisors decide about the stones in a review tray.
+import ./grading { Boundaries }
+import ./machine { StoneRecord }
+import ./rejection { Rejection }
+import ./units { Name }
+
+pub data Decision { grade: Name, supervisor: Name, at: Moment }
+
+// A review stone that has been given a grade.
+pub data HandGrade { assigned: Decision }
+
+pub fn check_possible(boundaries: Boundaries, grade: Name, stone: StoneRecord) {
+  possible = boundaries.possible_grades(stone.inspected.measured)
+  if not possible.has(grade) { fail Rejection.outside(stone.number, possible) }
+}
