@@ -79,5 +79,9 @@ pub fn run(edit state: State, command: Command, supervisor: Supervisor?, now: Mo
       state.assign(id, supervisor else fail Rejection.denied, grade, stones, now)
       "OK pending={state.pending_count(id)}"
     }
+    :regrade(id, grade, stone, reason) => {
+      state.regrade(id, supervisor else fail Rejection.denied, grade, stone, reason, now)
+      "OK pending={state.pending_count(id)}"
+    }
   }
 }

@@ -1,13 +1,18 @@
 // What supervisors decide about the stones in a review tray.
 import ./grading { Boundaries }
 import ./machine { StoneRecord }
+import ./parcel { NewReason }
 import ./rejection { Rejection }
 import ./units { Name }
 
 pub data Decision { grade: Name, supervisor: Name, at: Moment }
 
+pub data Correction { decision: Decision, reason: NewReason }
+
 // A review stone that has been given a grade.
-pub data HandGrade { assigned: Decision }
+pub data HandGrade { assigned: Decision, correction: Correction? = none }
+
+pub fn HandGrade.latest(self) -> Decision { @correction?.decision else @assigned }
 
 pub fn check_possible(boundaries: Boundaries, grade: Name, stone: StoneRecord) {
   possible = boundaries.possible_grades(stone.inspected.measured)

@@ -799,6 +799,7 @@ test "the ends of a stone's uncertainty count toward its possible grades" {
       ("ASSIGN a1 white 3", "missing"),
     ])
     expect send("neo", "ASSIGN a1 e 3") == "OK pending=0"
+    expect send("neo", "REGRADE a1 c 3 wrong key") == "OK pending=0"
   })
 }
 
@@ -829,6 +830,7 @@ test "nothing is graded by hand until its parcel is released" {
     too_early: List<(Str, Str)> = [
       ("ASSIGN GB-001 white 3", "inside"),
       ("ASSIGN GB-001 nope 9", "inside"),
+      ("REGRADE GB-001 white 3 early", "inside"),
     ]
     expect_refusals("neo", too_early)
     expect send("neo", "SIGN GB-001 -1 -0.5989 one short") == "OK status=signed"
@@ -842,6 +844,7 @@ fn try_faulty_requests() {
     ("ASSIGN GB-001 white 3 3", "invalid"),
     ("ASSIGN GB-001 white 3", "denied"),
     ("ASSIGN nope white 3", "denied"),
+    ("REGRADE nope white 3 second look", "denied"),
   ])
   expect_refusals("neo", [
     ("ASSIGN nope white 3", "missing"),
@@ -851,6 +854,11 @@ fn try_faulty_requests() {
     ("ASSIGN GB-001 white 3 3", "invalid"),
     ("ASSIGN GB-001 white 0", "stone"),
     ("ASSIGN GB-001 white 5", "stone"),
+    ("REGRADE nope white 3 second look", "missing"),
+    ("REGRADE GB-001 review 1 second look", "missing"),
+    ("REGRADE GB-001 white 1 second look", "stone"),
+    ("REGRADE GB-001 white 3 second look", "pending"),
+    ("REGRADE GB-001 small 3 second look", "pending"),
   ])
   expect send("neo", "ASSIGN GB-001 white 3 1") == "ERR stone the review tray has no stone 1"
   expect send("neo", "ASSIGN GB-001 small 3 1") == "ERR outside stone 3 could only be white,tinted"
@@ -870,3 +878,32 @@ fn assign_stone_3() {
 }
 
 test "a stone is assigned once, in the supervisor's name" { with_released_parcel(assign_stone_3) }
+
+const corrected_stone_3 = "{stone_3} could=white,tinted grade=tinted by=mpho at=TIME"
+  + " was=white was_by=neo was_at=TIME reason=yellow under the lamp"
+
+fn correct_stone_3() {
+  log_in("mpho")
+  expect_refusals("mpho", [
+    ("REGRADE GB-001 white 3 agreed", "graded"),
+    ("REGRADE GB-001 small 3 light", "outside"),
+    ("REGRADE GB-001 tinted 3 ...", "invalid"),
+  ])
+  expect send("mpho", "REGRADE GB-001 tinted 3 yellow under the lamp") == "OK pending=0"
+  expect_refusals("neo", [
+    ("REGRADE GB-001 white 3 I disagree", "graded"),
+    ("REGRADE GB-001 small 3 I disagree", "graded"),
+  ])
+  expect send("neo", "ASSIGN GB-001 white 3") == "ERR graded stone 3 is already in tinted"
+  expect listed("REVIEW GB-001").map(without_times) == [corrected_stone_3]
+}
+
+test "a stone is corrected once, and both decisions stay on record with their own times" {
+  with_released_parcel(() => {
+    assign_stone_3()
+    assigned_at = field(listed("REVIEW GB-001")[0], "at")
+    correct_stone_3()
+    line = listed("REVIEW GB-001")[0]
+    expect field(line, "was_at") == assigned_at and field(line, "at") > assigned_at
+  })
+}

@@ -20,6 +20,7 @@ pub type Command =
   | sign(parcel: Name, difference: Tally, reason: NewReason)
   | release(parcel: Name)
   | assign(parcel: Name, grade: Name, stones: Batch)
+  | regrade(parcel: Name, grade: Name, stone: Int, reason: NewReason)
 
 // The numbers of stones that are graded together.
 pub type Batch = List<Int>
@@ -57,6 +58,9 @@ pub fn parse(line: [u8]) -> Request {
     ["REVIEW", id, after] => :query(:review(parse_name(id), parse_number(after)))
     ["ASSIGN", id, grade, _, ..] =>
       :command(:assign(parse_name(id), parse_name(grade), parse_batch(words[3..])))
+    ["REGRADE", id, grade, stone, _, ..] => :command(
+      :regrade(parse_name(id), parse_name(grade), parse_number(stone), parse_reason(words[4..]))
+    )
     else => fail Rejection.usage(form)
   }
 }
@@ -74,6 +78,7 @@ table usage(command: Str) -> Str? {
   "RELEASE" => "RELEASE parcel"
   "REVIEW"  => "REVIEW parcel [after]"
   "ASSIGN"  => "ASSIGN parcel grade stone ..."
+  "REGRADE" => "REGRADE parcel grade stone reason ..."
   else      => none
 }
 

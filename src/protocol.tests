@@ -26,7 +26,7 @@ test "no line makes the parser panic" (line: List<u8>) {
 
 const command_words: List<Text> = [
   "LOAD", "GRADES", "OPEN", "STATUS", "POLL", "REPORT", "LOGIN", "SIGN", "RELEASE", "REVIEW",
-  "ASSIGN",
+  "ASSIGN", "REGRADE",
 ]
 
 test "a line's first word alone decides whether it's a command" (rest: List<u8>) {
@@ -58,6 +58,7 @@ test "no number makes the parser panic, wherever it stands" {
         "POLL P1 {a}",
         "REVIEW P1 {a}",
         "ASSIGN P1 white {a} {b}",
+        "REGRADE P1 white {a} why",
       ] {
         reply = refusal(line)
         expect reply == "accepted"
@@ -120,5 +121,12 @@ test "an assignment has 1 to 500 different stones" {
   expect refusal("ASSIGN P1 white").starts_with("ERR usage ASSIGN ")
   for stones in ["{most} 501", "3 3", "3 1 03", "3 x"] {
     expect refusal("ASSIGN P1 white {stones}").starts_with("ERR invalid ")
+  }
+}
+
+test "a correction's reason follows a signature's rules" {
+  expect refusal("REGRADE P1 white 3").starts_with("ERR usage REGRADE ")
+  for reason in ["é  7", "...", "\u{a0}", "a\u{1b}[2K", "x".repeat(500), "x".repeat(501)] {
+    expect refusal("REGRADE P1 white 3 {reason}") == refusal("SIGN P1 1 0.5 {reason}")
   }
 }

@@ -61,8 +61,13 @@ fn review_line(parcel: Parcel, stone: StoneRecord, hand_grade: HandGrade?) -> Te
   possible = parcel.boundaries.possible_grades(stone.inspected.measured)
   var line = "{stone_line(stone)} could={possible.join(",")}"
   graded = hand_grade else return line
-  Decision { grade, supervisor, at } = graded.assigned
+  Decision { grade, supervisor, at } = graded.latest()
   line.add(" grade={grade} by={supervisor} at={at}")
+  if graded.correction is some(correction) {
+    was = graded.assigned
+    line.add(" was={was.grade} was_by={was.supervisor} was_at={was.at} reason={correction.reason}")
+  }
+
   line
 }
 

@@ -21,6 +21,8 @@ pub type Rejection =
   | inside
   | not_in_review(stone: Int)
   | graded(stone: Int, grade: Name)
+  | corrected(stone: Int)
+  | unassigned(stone: Int)
   | outside(stone: Int, possible: List<Name>)
 
 // The first word is for programs, and the rest is for people.
@@ -46,6 +48,8 @@ pub fn Rejection.reply(self) -> Text {
     :inside => "ERR inside the parcel hasn't been released"
     :not_in_review(stone) => "ERR stone the review tray has no stone {stone}"
     :graded(stone, grade) => "ERR graded stone {stone} is already in {grade}"
+    :corrected(stone) => "ERR graded stone {stone} has already been corrected"
+    :unassigned(stone) => "ERR pending stone {stone} hasn't been assigned a grade"
     :outside(stone, possible) => "ERR outside stone {stone} could only be {possible.join(",")}"
   }
 }

@@ -5,7 +5,7 @@ part state_rules
 import server/saved_state
 import server/store
 import ./grading { Boundaries }
-import ./hand_grading { Decision, HandGrade }
+import ./hand_grading { Correction, Decision, HandGrade }
 import ./hopper { Hopper }
 import ./machine { Machine, StoneRecord }
 import ./parcel { NewReason, Parcel, SignOff }
@@ -114,12 +114,33 @@ pub fn State.assign(edit self, id: Name, by: Supervisor, grade: Name, numbers: [
   for number in numbers {
     stone = @review_stone(id, number)
     if @hand_grade(id, number) is some(graded) {
-      fail Rejection.graded(number, graded.assigned.grade)
+      fail Rejection.graded(number, graded.latest().grade)
     }
 
     hand_grading.check_possible(parcel.boundaries, grade, stone)
     @hand_grades.insert((id, number), HandGrade { assigned })
   }
+}
+
+pub fn State.regrade(
+  edit self,
+  id: Name,
+  by: Supervisor,
+  grade: Name,
+  number: Int,
+  reason: NewReason,
+  now: Moment,
+) {
+  parcel = @parcel_to_grade(id)
+  if not parcel.boundaries.has_grade(grade) { fail Rejection.missing(grade) }
+  stone = @review_stone(id, number)
+  graded = @hand_grade(id, number) else fail Rejection.unassigned(number)
+  if graded.correction is not none { fail Rejection.corrected(number) }
+  if graded.assigned.grade == grade { fail Rejection.graded(number, grade) }
+  hand_grading.check_possible(parcel.boundaries, grade, stone)
+
+  correction = Correction { decision: Decision { grade, supervisor: by.name, at: now }, reason }
+  @hand_grades.put((id, number), HandGrade { ..graded, correction })
 }
 
 fn State.parcel_to_grade(self, id: Name) -> Parcel {

@@ -225,3 +225,29 @@ test "an assignment can't be replaced or removed" {
   expect verdict(assigned(), state => state.grade_as("white", supervisor: "mpho")) == decision_rule
   expect verdict(assigned(), state => state.hand_grades.remove(("P3", 3))) == decision_rule
 }
+
+fn State.correct_to(edit self, grade: Name) {
+  graded = @hand_grade("P3", 3) else panic("it has been assigned")
+  correction = Correction { decision: decision(grade), reason: "why" }
+  @hand_grades.put(("P3", 3), HandGrade { ..graded, correction })
+}
+
+fn corrected() -> State {
+  var state = assigned()
+  state.correct_to("tinted")
+  state
+}
+
+test "a correction has to be to a possible grade, and can't hide an impossible assignment" {
+  expect verdict(assigned(), state => state.correct_to("tinted")) == "allowed"
+  expect verdict(assigned(), state => state.correct_to("small")) == possible_rule
+  expect decision_rule == verdict(pending(), state => {
+    state.grade_as("small")
+    state.correct_to("white")
+  })
+}
+
+test "a correction can't be replaced or removed" {
+  expect verdict(corrected(), state => state.correct_to("white")) == decision_rule
+  expect verdict(corrected(), state => state.grade_as("white")) == decision_rule
+}

@@ -163,10 +163,15 @@ fn grades_only_as_possible(before: State, after: State) -> Bool {
     before.released.get(key.0) is some(parcel)
       and before.stones.get(key) is some(stone)
       and stone.tray == "review"
-      and parcel.boundaries.possible_grades(stone.inspected.measured).has(graded.assigned.grade)
+      and parcel.boundaries.possible_grades(stone.inspected.measured).has(graded.latest().grade)
   })
 }
 
+// A change adds one decision about a stone: its assignment, or else its only correction.
 fn keeps_decisions(before: State, after: State) -> Bool {
-  after.hand_grades.all_old_rows(before.hand_grades, _ => false)
+  after.hand_grades.all_changes(before.hand_grades, (_, old_row, new_row) => {
+    now = new_row else return false
+    was = old_row else return now.correction is none
+    was == HandGrade { ..now, correction: none }
+  })
 }
