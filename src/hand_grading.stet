@@ -3,16 +3,24 @@ import ./grading { Boundaries }
 import ./machine { StoneRecord }
 import ./parcel { NewReason }
 import ./rejection { Rejection }
-import ./units { Name }
+import ./units { Name, Tally, Weight }
 
 pub data Decision { grade: Name, supervisor: Name, at: Moment }
 
 pub data Correction { decision: Decision, reason: NewReason }
 
-// A review stone that has been given a grade.
-pub data HandGrade { assigned: Decision, correction: Correction? = none }
+// A review stone that has been given a grade. It repeats the stone's parcel and recorded weight,
+// because the rule on totals can only read this row.
+pub data HandGrade {
+  parcel: Name,
+  weight: Weight,
+  assigned: Decision,
+  correction: Correction? = none,
+}
 
 pub fn HandGrade.latest(self) -> Decision { @correction?.decision else @assigned }
+
+pub fn HandGrade.tally(self) -> Tally { Tally { stones: 1, weight: @weight } }
 
 pub fn check_possible(boundaries: Boundaries, grade: Name, stone: StoneRecord) {
   possible = boundaries.possible_grades(stone.inspected.measured)

@@ -167,7 +167,7 @@ pub fn Machine.sign(edit self, id: Name, sign_off: SignOff) {
   @parcel = parcel
 }
 
-// Unlocks the trays and empties the machine. Returns the parcel's final account.
+// Unlocks the trays and empties the machine. Returns the parcel's final record.
 pub fn Machine.release(edit self, id: Name, now: Moment) -> Parcel {
   claim succeeds == (old @parcel is some(was) and was.id == id and was.may_unlock())
   claim if succeeds {

@@ -838,6 +838,22 @@ test "nothing is graded by hand until its parcel is released" {
   })
 }
 
+const ungraded_account = """
+  grade small stones=1 carats=0.4266 hand=0
+  grade white stones=0 carats=0.0000 hand=0
+  grade tinted stones=2 carats=1.3731 hand=0
+  pending stones=1 carats=0.6014
+  total stones=4 carats=2.4011
+  """
+
+test "a parcel has an account while it's still inside" {
+  with_review_stone(() => {
+    expect send("sorter", "ACCOUNT GB-001")
+      == "OK lines=5 status=held parcel=GB-001 sorted=4\n{ungraded_account}"
+    expect_refusals("sorter", [("ACCOUNT nope", "missing"), ("ACCOUNT", "usage")])
+  })
+}
+
 // GB-001 has just been released.
 fn try_faulty_requests() {
   expect_refusals("sorter", [
@@ -863,6 +879,8 @@ fn try_faulty_requests() {
   expect send("neo", "ASSIGN GB-001 white 3 1") == "ERR stone the review tray has no stone 1"
   expect send("neo", "ASSIGN GB-001 small 3 1") == "ERR outside stone 3 could only be white,tinted"
   expect listed("REVIEW GB-001") == ["{stone_3} could=white,tinted"]
+  expect send("neo", "ACCOUNT GB-001")
+    == "OK lines=5 status=released parcel=GB-001 sorted=4\n{ungraded_account}"
 }
 
 test "a faulty request gets the first refusal that applies, and changes nothing" {
@@ -873,6 +891,7 @@ fn assign_stone_3() {
   expect send("neo", "ASSIGN GB-001 white 3") == "OK pending=0"
   expect send("neo", "ASSIGN GB-001 white 3") == "ERR graded stone 3 is already in white"
   expect_refusals("neo", [("ASSIGN GB-001 small 3", "graded")])
+  expect listed("ACCOUNT GB-001").has("grade white stones=1 carats=0.6014 hand=1")
   expect listed("REVIEW GB-001").map(without_times)
     == ["{stone_3} could=white,tinted grade=white by=neo at=TIME"]
 }
@@ -881,6 +900,14 @@ test "a stone is assigned once, in the supervisor's name" { with_released_parcel
 
 const corrected_stone_3 = "{stone_3} could=white,tinted grade=tinted by=mpho at=TIME"
   + " was=white was_by=neo was_at=TIME reason=yellow under the lamp"
+
+const corrected_account = """
+  grade small stones=1 carats=0.4266 hand=0
+  grade white stones=0 carats=0.0000 hand=0
+  grade tinted stones=3 carats=1.9745 hand=1
+  pending stones=0 carats=0.0000
+  total stones=4 carats=2.4011
+  """
 
 fn correct_stone_3() {
   log_in("mpho")
@@ -896,6 +923,7 @@ fn correct_stone_3() {
   ])
   expect send("neo", "ASSIGN GB-001 white 3") == "ERR graded stone 3 is already in tinted"
   expect listed("REVIEW GB-001").map(without_times) == [corrected_stone_3]
+  expect listed("ACCOUNT GB-001").join("\n") == corrected_account
 }
 
 test "a stone is corrected once, and both decisions stay on record with their own times" {
@@ -905,5 +933,33 @@ test "a stone is corrected once, and both decisions stay on record with their ow
     correct_stone_3()
     line = listed("REVIEW GB-001")[0]
     expect field(line, "was_at") == assigned_at and field(line, "at") > assigned_at
+  })
+}
+
+// All four of M's stones are in review, at 0.02 ct each.
+fn release_fine_parcel() {
+  expect send("neo", load_fine) == "OK grades=2"
+  sort("M fine 4 0.08 seed=1")
+  expect send("neo", "RELEASE M") == "OK status=released"
+}
+
+fn assign_three_of_m() {
+  expect send("neo", "ASSIGN M heavy 4 1") == "OK pending=2"
+  expect send("neo", "ASSIGN M light 2 4") == "ERR graded stone 4 is already in heavy"
+  expect send("neo", "ASSIGN M light 2") == "OK pending=1"
+}
+
+test "stones are assigned all together or not at all, while another parcel is inside" {
+  with_released_parcel(() => {
+    release_fine_parcel()
+    sort("BIG fine 1200 24 seed=1")
+    assign_three_of_m()
+    expect send("neo", "ACCOUNT M") == """
+      OK lines=4 status=released parcel=M sorted=4
+      grade light stones=1 carats=0.0200 hand=1
+      grade heavy stones=2 carats=0.0400 hand=2
+      pending stones=1 carats=0.0200
+      total stones=4 carats=0.0800
+      """
   })
 }

@@ -1,4 +1,4 @@
-// A parcel's account: what its label says, and what's in each tray. Other modules can't write its
+// A parcel's record: what its label says, and what's in each tray. Other modules can't write its
 // fields.
 import server/store
 import ./grading { Boundaries, surely_belongs }

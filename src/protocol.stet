@@ -13,6 +13,7 @@ pub type Query =
   | poll(parcel: Name, after: Int)
   | report(parcel: Name)
   | review(parcel: Name, after: Int)
+  | account(parcel: Name)
 
 pub type Command =
   | load(Boundaries)
@@ -61,6 +62,7 @@ pub fn parse(line: [u8]) -> Request {
     ["REGRADE", id, grade, stone, _, ..] => :command(
       :regrade(parse_name(id), parse_name(grade), parse_number(stone), parse_reason(words[4..]))
     )
+    ["ACCOUNT", id] => :query(:account(parse_name(id)))
     else => fail Rejection.usage(form)
   }
 }
@@ -79,6 +81,7 @@ table usage(command: Str) -> Str? {
   "REVIEW"  => "REVIEW parcel [after]"
   "ASSIGN"  => "ASSIGN parcel grade stone ..."
   "REGRADE" => "REGRADE parcel grade stone reason ..."
+  "ACCOUNT" => "ACCOUNT parcel"
   else      => none
 }
 

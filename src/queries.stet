@@ -1,4 +1,5 @@
 // The requests that only read.
+import ./account { Account }
 import ./grading { Grade }
 import ./hand_grading { Decision, HandGrade }
 import ./inspection { Inspected }
@@ -32,6 +33,10 @@ pub fn run(state: State, query: Query) -> Text {
         progress(parcel),
         stones.map(stone => review_line(parcel, stone, state.hand_grade(id, stone.number))),
       )
+    }
+    :account(id) => {
+      parcel = state.parcel(id)
+      listing(progress(parcel), account_lines(parcel, state.account(parcel)))
     }
   }
 }
@@ -86,5 +91,13 @@ fn reconciliation(parcel: Parcel) -> List<Text> {
   }
 
   if parcel.released_at is some(at) { lines.push("released at={at}") }
+  lines
+}
+
+fn account_lines(parcel: Parcel, account: Account) -> List<Text> {
+  var lines =
+    account.entries.map(entry => "grade {entry.grade} {amounts(entry.total)} hand={entry.by_hand}")
+  lines.push("pending {amounts(account.pending)}")
+  lines.push("total {amounts(parcel.total())}")
   lines
 }

@@ -4,6 +4,7 @@ part state_rules
 
 import server/saved_state
 import server/store
+import ./account { Account }
 import ./grading { Boundaries }
 import ./hand_grading { Correction, Decision, HandGrade }
 import ./hopper { Hopper }
@@ -30,6 +31,8 @@ pub type State {
   stones: store.Table<(Name, Int), StoneRecord, store.OnDisk, StoneIndexes> = store.Table(),
   // These have their stones' keys. A review stone that isn't here is pending.
   hand_grades: store.Table<(Name, Int), HandGrade, store.OnDisk> = store.Table(),
+  // The hand grades added up by parcel and latest grade, so that an account needn't read them all.
+  hand_totals: store.Table<(Name, Name), Tally, store.OnDisk> = store.Table(),
 }
 
 pub State is store.Tables
@@ -107,18 +110,28 @@ pub fn State.pending_count(self, id: Name) -> Int {
   @parcel(id).review_tray().stones - @hand_grades.count_under(id)
 }
 
+fn State.hand_total(self, id: Name, grade: Name) -> Tally {
+  @hand_totals.get((id, grade)) else Tally {}
+}
+
+pub fn State.account(self, parcel: Parcel) -> Account {
+  Account(parcel, parcel.boundaries.grades.map(grade => @hand_total(parcel.id, grade.name)))
+}
+
 pub fn State.assign(edit self, id: Name, by: Supervisor, grade: Name, numbers: [Int], now: Moment) {
   parcel = @parcel_to_grade(id)
   if not parcel.boundaries.has_grade(grade) { fail Rejection.missing(grade) }
   assigned = Decision { grade, supervisor: by.name, at: now }
   for number in numbers {
     stone = @review_stone(id, number)
-    if @hand_grade(id, number) is some(graded) {
-      fail Rejection.graded(number, graded.latest().grade)
+    if @hand_grade(id, number) is some(earlier) {
+      fail Rejection.graded(number, earlier.latest().grade)
     }
 
     hand_grading.check_possible(parcel.boundaries, grade, stone)
-    @hand_grades.insert((id, number), HandGrade { assigned })
+    graded = HandGrade { parcel: id, weight: stone.inspected.measured.weight.value, assigned }
+    @hand_grades.insert((id, number), graded)
+    @hand_totals.put((id, grade), @hand_total(id, grade).plus(graded.tally()))
   }
 }
 
@@ -136,11 +149,14 @@ pub fn State.regrade(
   stone = @review_stone(id, number)
   graded = @hand_grade(id, number) else fail Rejection.unassigned(number)
   if graded.correction is not none { fail Rejection.corrected(number) }
-  if graded.assigned.grade == grade { fail Rejection.graded(number, grade) }
+  was = graded.assigned.grade
+  if grade == was { fail Rejection.graded(number, grade) }
   hand_grading.check_possible(parcel.boundaries, grade, stone)
 
   correction = Correction { decision: Decision { grade, supervisor: by.name, at: now }, reason }
   @hand_grades.put((id, number), HandGrade { ..graded, correction })
+  @hand_totals.put((id, was), @hand_total(id, was).minus(graded.tally()))
+  @hand_totals.put((id, grade), @hand_total(id, grade).plus(graded.tally()))
 }
 
 fn State.parcel_to_grade(self, id: Name) -> Parcel {

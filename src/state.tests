@@ -170,7 +170,7 @@ test "what's on record can't be changed or removed" {
   })
 
   expect verdict(opened(), state => state.released.remove("P1"))
-    == "a released parcel's account never changes"
+    == "a released parcel's report never changes"
   expect verdict(opened(), state => state.boundaries.remove("standard"))
     == "loaded boundaries never change"
 }
@@ -196,8 +196,21 @@ fn decision(grade: Name, supervisor: Name = "neo") -> Decision {
   Decision { grade, supervisor, at: Moment.epoch() }
 }
 
+const white_stone: HandGrade = HandGrade {
+  parcel: "P3",
+  weight: 6_014,
+  assigned: decision("white"),
+}
+
+// Saves P3's only hand grade, with totals to match.
+fn State.put_hand_grade(edit self, number: Int, graded: HandGrade) {
+  @hand_grades.put(("P3", number), graded)
+  for key in @hand_totals.all().keys() { @hand_totals.remove(key) }
+  @hand_totals.put((graded.parcel, graded.latest().grade), graded.tally())
+}
+
 fn State.grade_as(edit self, grade: Name, number: Int = 3, supervisor: Name = "neo") {
-  @hand_grades.put(("P3", number), HandGrade { assigned: decision(grade, supervisor) })
+  @put_hand_grade(number, HandGrade { ..white_stone, assigned: decision(grade, supervisor) })
 }
 
 fn assigned() -> State {
@@ -229,7 +242,7 @@ test "an assignment can't be replaced or removed" {
 fn State.correct_to(edit self, grade: Name) {
   graded = @hand_grade("P3", 3) else panic("it has been assigned")
   correction = Correction { decision: decision(grade), reason: "why" }
-  @hand_grades.put(("P3", 3), HandGrade { ..graded, correction })
+  @put_hand_grade(3, HandGrade { ..graded, correction })
 }
 
 fn corrected() -> State {
@@ -250,4 +263,28 @@ test "a correction has to be to a possible grade, and can't hide an impossible a
 test "a correction can't be replaced or removed" {
   expect verdict(corrected(), state => state.correct_to("white")) == decision_rule
   expect verdict(corrected(), state => state.grade_as("white")) == decision_rule
+}
+
+const totals_rule = "each hand grade counts once, at its stone's weight"
+
+test "a stone can't be counted for another parcel, or at another weight" {
+  for graded in [
+    HandGrade { ..white_stone, parcel: "P1" },
+    HandGrade { ..white_stone, weight: 6_015 },
+  ] {
+    expect verdict(pending(), state => state.put_hand_grade(3, graded)) == totals_rule
+  }
+}
+
+test "a total moves with its stones, and not otherwise" {
+  expect verdict(pending(), state => state.hand_grades.put(("P3", 3), white_stone)) == totals_rule
+  for total in [Tally { stones: 2, weight: 6_014 }, Tally { stones: 1, weight: 6_015 }] {
+    expect verdict(assigned(), state => state.hand_totals.put(("P3", "white"), total))
+      == totals_rule
+  }
+
+  expect totals_rule == verdict(assigned(), state => {
+    state.correct_to("tinted")
+    state.hand_totals.put(("P3", "white"), white_stone.tally())
+  })
 }

@@ -15,7 +15,7 @@ pub State is saved_state.Stored {
     proved require kept_stones
 
     released_are_fixed = after.released.all_old_rows(before.released, _ => false)
-    kept_released = tx.keeps_rule("a released parcel's account never changes", released_are_fixed)
+    kept_released = tx.keeps_rule("a released parcel's report never changes", released_are_fixed)
     proved require kept_released
 
     kept_entry = tx.keeps_rule("a parcel starts fresh", starts_fresh(before, after))
@@ -55,6 +55,12 @@ pub State is saved_state.Stored {
 
     kept_decisions = tx.keeps_rule("no decision is erased", keeps_decisions(before, after))
     proved require kept_decisions
+
+    kept_totals = tx.keeps_rule(
+      "each hand grade counts once, at its stone's weight",
+      totals_match_hand_grades(before, after),
+    )
+    proved require kept_totals
   }
 }
 
@@ -174,4 +180,25 @@ fn keeps_decisions(before: State, after: State) -> Bool {
     was = old_row else return now.correction is none
     was == HandGrade { ..now, correction: none }
   })
+}
+
+fn totals_match_hand_grades(before: State, after: State) -> Bool {
+  after.hand_grades.all_changes(before.hand_grades, (key, _, row) => {
+    graded = row else return true
+    graded.parcel == key.0
+      and before.stones.get(key)?.inspected.measured.weight.value == graded.weight
+  })
+    and totals_follow(before, after, tally => tally.stones)
+    and totals_follow(before, after, tally => tally.weight)
+}
+
+fn totals_follow(before: State, after: State, amount: readonly fn(Tally) -> Int) -> Bool {
+  after.hand_grades.totals_match(
+    before.hand_grades,
+    key: graded => (graded.parcel, graded.latest().grade),
+    amount: graded => amount(Tally { stones: 1, weight: graded.weight }),
+    totals: after.hand_totals,
+    totals_before: before.hand_totals,
+    total: tally => amount(tally),
+  )
 }

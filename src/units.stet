@@ -37,6 +37,14 @@ pub fn Tally.add_stone(edit self, weight: Weight) {
   @weight += weight
 }
 
+pub fn Tally.plus(self, other: Tally) -> Tally {
+  Tally { stones: @stones + other.stones, weight: @weight + other.weight }
+}
+
+pub fn Tally.minus(self, other: Tally) -> Tally {
+  Tally { stones: @stones - other.stones, weight: @weight - other.weight }
+}
+
 pub type Name = Text where is_name(it)
 
 fn is_name(text: Str) -> Bool {

@@ -1,0 +1,27 @@
+// A parcel's stones by grade, whether the machine graded them or a supervisor did.
+import ./parcel { Parcel }
+import ./units { Name, Tally }
+
+// `total` is the grade's tray together with its `by_hand` review stones.
+pub data Entry { grade: Name, total: Tally, by_hand: Int }
+
+pub data Account { entries: List<Entry>, pending: Tally }
+
+// `by_hand` has the review stones that are now in each of the parcel's grades.
+pub fn Account.new(parcel: Parcel, by_hand: [Tally]) -> Account {
+  require by_hand.size == parcel.boundaries.grades.size
+
+  var entries = List<Entry>(), pending = parcel.review_tray()
+  for at, grade in parcel.boundaries.grades {
+    moved = by_hand[at]
+    entries.push(Entry {
+      grade: grade.name,
+      total: parcel.trays[at].plus(moved),
+      by_hand: moved.stones,
+    })
+
+    pending = pending.minus(moved)
+  }
+
+  Account { entries, pending }
+}
