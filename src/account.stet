@@ -5,10 +5,12 @@ import ./units { Name, Tally }
 // `total` is the grade's tray together with its `by_hand` review stones.
 pub data Entry { grade: Name, total: Tally, by_hand: Int }
 
-pub data Account { entries: List<Entry>, pending: Tally }
+pub data Closing { supervisor: Name, at: Moment }
+
+pub data Account { entries: List<Entry>, pending: Tally, closing: Closing? }
 
 // `by_hand` has the review stones that are now in each of the parcel's grades.
-pub fn Account.new(parcel: Parcel, by_hand: [Tally]) -> Account {
+pub fn Account.new(parcel: Parcel, by_hand: [Tally], closing: Closing?) -> Account {
   require by_hand.size == parcel.boundaries.grades.size
 
   var entries = List<Entry>(), pending = parcel.review_tray()
@@ -23,5 +25,5 @@ pub fn Account.new(parcel: Parcel, by_hand: [Tally]) -> Account {
     pending = pending.minus(moved)
   }
 
-  Account { entries, pending }
+  Account { entries, pending, closing }
 }

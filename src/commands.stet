@@ -83,5 +83,9 @@ pub fn run(edit state: State, command: Command, supervisor: Supervisor?, now: Mo
       state.regrade(id, supervisor else fail Rejection.denied, grade, stone, reason, now)
       "OK pending={state.pending_count(id)}"
     }
+    :close(id) => {
+      state.close(id, supervisor else fail Rejection.denied, now)
+      "OK account=closed"
+    }
   }
 }

@@ -3,7 +3,7 @@ import json
 import tasks
 import time
 import server/scenarios {
-  checkpoint, power_loss, send_sigterm, set_disk_fault, start, wait, write_bytes,
+  checkpoint, kill, power_loss, send_sigterm, set_disk_fault, start, wait, write_bytes,
 }
 
 with scenarios
@@ -831,6 +831,7 @@ test "nothing is graded by hand until its parcel is released" {
       ("ASSIGN GB-001 white 3", "inside"),
       ("ASSIGN GB-001 nope 9", "inside"),
       ("REGRADE GB-001 white 3 early", "inside"),
+      ("CLOSE GB-001", "inside"),
     ]
     expect_refusals("neo", too_early)
     expect send("neo", "SIGN GB-001 -1 -0.5989 one short") == "OK status=signed"
@@ -861,6 +862,7 @@ fn try_faulty_requests() {
     ("ASSIGN GB-001 white 3", "denied"),
     ("ASSIGN nope white 3", "denied"),
     ("REGRADE nope white 3 second look", "denied"),
+    ("CLOSE nope", "denied"),
   ])
   expect_refusals("neo", [
     ("ASSIGN nope white 3", "missing"),
@@ -875,6 +877,8 @@ fn try_faulty_requests() {
     ("REGRADE GB-001 white 1 second look", "stone"),
     ("REGRADE GB-001 white 3 second look", "pending"),
     ("REGRADE GB-001 small 3 second look", "pending"),
+    ("CLOSE nope", "missing"),
+    ("CLOSE GB-001", "pending"),
   ])
   expect send("neo", "ASSIGN GB-001 white 3 1") == "ERR stone the review tray has no stone 1"
   expect send("neo", "ASSIGN GB-001 small 3 1") == "ERR outside stone 3 could only be white,tinted"
@@ -961,5 +965,52 @@ test "stones are assigned all together or not at all, while another parcel is in
       pending stones=1 carats=0.0200
       total stones=4 carats=0.0800
       """
+  })
+}
+
+// The replies that neither grading nor closing may change.
+fn sorting_replies() -> List<Text> {
+  ["POLL GB-001", "REPORT GB-001", "STATUS"].map(request => send("reader", request))
+}
+
+// Takes GB-001 from its release to a closed account, and then through a crash.
+fn finish_account() {
+  at_release = sorting_replies()
+  try_faulty_requests()
+  assign_stone_3()
+  correct_stone_3()
+  expect send("neo", "CLOSE GB-001") == "OK account=closed"
+  review = send("reader", "REVIEW GB-001")
+
+  kill()
+  for name in ["neo", "reader"] { scenarios.close(name) }
+  start([])
+  log_in("neo")
+  expect_refusals("neo", [
+    ("CLOSE GB-001", "closed"),
+    ("ASSIGN GB-001 white 3", "closed"),
+    ("ASSIGN GB-001 nope 9", "closed"),
+    ("REGRADE GB-001 white 3 late", "closed"),
+  ])
+  expect send("reader", "REVIEW GB-001") == review
+  expect sorting_replies() == at_release
+  expect without_times(send("reader", "ACCOUNT GB-001")) == """
+    OK lines=6 status=released parcel=GB-001 sorted=4
+    {corrected_account}
+    closed by=neo at=TIME
+    """
+}
+
+test "a closed account survives a crash, and is final" { with_released_parcel(finish_account) }
+
+test "a parcel with no review stones is open until it's closed" {
+  with_empty_parcel(() => {
+    expect send("neo", "SIGN P -1 -1 seal broken") == "OK status=signed"
+    expect_refusals("neo", [("CLOSE P", "inside")])
+    expect send("neo", "RELEASE P") == "OK status=released"
+    expect listed("ACCOUNT P").last() == "total stones=0 carats=0.0000"
+    expect_refusals("sorter", [("CLOSE P", "denied")])
+    expect send("neo", "CLOSE P") == "OK account=closed"
+    expect listed("ACCOUNT P").map(without_times).last() == "closed by=neo at=TIME"
   })
 }

@@ -22,6 +22,7 @@ pub type Command =
   | release(parcel: Name)
   | assign(parcel: Name, grade: Name, stones: Batch)
   | regrade(parcel: Name, grade: Name, stone: Int, reason: NewReason)
+  | close(parcel: Name)
 
 // The numbers of stones that are graded together.
 pub type Batch = List<Int>
@@ -63,6 +64,7 @@ pub fn parse(line: [u8]) -> Request {
       :regrade(parse_name(id), parse_name(grade), parse_number(stone), parse_reason(words[4..]))
     )
     ["ACCOUNT", id] => :query(:account(parse_name(id)))
+    ["CLOSE", id] => :command(:close(parse_name(id)))
     else => fail Rejection.usage(form)
   }
 }
@@ -82,6 +84,7 @@ table usage(command: Str) -> Str? {
   "ASSIGN"  => "ASSIGN parcel grade stone ..."
   "REGRADE" => "REGRADE parcel grade stone reason ..."
   "ACCOUNT" => "ACCOUNT parcel"
+  "CLOSE"   => "CLOSE parcel"
   else      => none
 }
 

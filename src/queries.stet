@@ -1,5 +1,5 @@
 // The requests that only read.
-import ./account { Account }
+import ./account { Account, Closing }
 import ./grading { Grade }
 import ./hand_grading { Decision, HandGrade }
 import ./inspection { Inspected }
@@ -99,5 +99,9 @@ fn account_lines(parcel: Parcel, account: Account) -> List<Text> {
     account.entries.map(entry => "grade {entry.grade} {amounts(entry.total)} hand={entry.by_hand}")
   lines.push("pending {amounts(account.pending)}")
   lines.push("total {amounts(parcel.total())}")
+  if account.closing is some(Closing { supervisor, at }) {
+    lines.push("closed by={supervisor} at={at}")
+  }
+
   lines
 }

@@ -19,6 +19,8 @@ pub type Rejection =
   | cleared
   | mismatch(difference: Tally)
   | inside
+  | closed
+  | pending(stones: Int)
   | not_in_review(stone: Int)
   | graded(stone: Int, grade: Name)
   | corrected(stone: Int)
@@ -46,6 +48,9 @@ pub fn Rejection.reply(self) -> Text {
     :cleared => "ERR cleared the parcel can already be released"
     :mismatch(difference) => "ERR mismatch the difference to record is {amounts(difference)}"
     :inside => "ERR inside the parcel hasn't been released"
+    :closed => "ERR closed the parcel's account is final"
+    :pending(stones) =>
+      "ERR pending the review tray has {stones.with_noun("stone", "stones")} left to assign"
     :not_in_review(stone) => "ERR stone the review tray has no stone {stone}"
     :graded(stone, grade) => "ERR graded stone {stone} is already in {grade}"
     :corrected(stone) => "ERR graded stone {stone} has already been corrected"

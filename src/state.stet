@@ -4,7 +4,7 @@ part state_rules
 
 import server/saved_state
 import server/store
-import ./account { Account }
+import ./account { Account, Closing }
 import ./grading { Boundaries }
 import ./hand_grading { Correction, Decision, HandGrade }
 import ./hopper { Hopper }
@@ -33,6 +33,7 @@ pub type State {
   hand_grades: store.Table<(Name, Int), HandGrade, store.OnDisk> = store.Table(),
   // The hand grades added up by parcel and latest grade, so that an account needn't read them all.
   hand_totals: store.Table<(Name, Name), Tally, store.OnDisk> = store.Table(),
+  closings: store.Table<Name, Closing, store.OnDisk> = store.Table(),
 }
 
 pub State is store.Tables
@@ -115,7 +116,8 @@ fn State.hand_total(self, id: Name, grade: Name) -> Tally {
 }
 
 pub fn State.account(self, parcel: Parcel) -> Account {
-  Account(parcel, parcel.boundaries.grades.map(grade => @hand_total(parcel.id, grade.name)))
+  by_hand = parcel.boundaries.grades.map(grade => @hand_total(parcel.id, grade.name))
+  Account(parcel, by_hand, @closings.get(parcel.id))
 }
 
 pub fn State.assign(edit self, id: Name, by: Supervisor, grade: Name, numbers: [Int], now: Moment) {
@@ -159,9 +161,18 @@ pub fn State.regrade(
   @hand_totals.put((id, grade), @hand_total(id, grade).plus(graded.tally()))
 }
 
+pub fn State.close(edit self, id: Name, by: Supervisor, now: Moment) {
+  _ = @parcel_to_grade(id)
+  pending = @pending_count(id)
+  if pending != 0 { fail Rejection.pending(pending) }
+  @closings.insert(id, Closing { supervisor: by.name, at: now })
+}
+
+// A parcel can be graded by hand from its release until its account is closed.
 fn State.parcel_to_grade(self, id: Name) -> Parcel {
   parcel = @parcel(id)
   if not @released.has(id) { fail Rejection.inside }
+  if @closings.has(id) { fail Rejection.closed }
   parcel
 }
 

@@ -288,3 +288,24 @@ test "a total moves with its stones, and not otherwise" {
     state.hand_totals.put(("P3", "white"), white_stone.tally())
   })
 }
+
+fn State.close_as(edit self, supervisor: Name, id: Name = "P3") {
+  @closings.put(id, Closing { supervisor, at: Moment.epoch() })
+}
+
+test "an account can't be closed with a stone pending, or before the release" {
+  rule = "only a released parcel with nothing pending is closed"
+  expect verdict(assigned(), state => state.close_as("neo")) == "allowed"
+  expect verdict(pending(), state => state.close_as("neo")) == rule
+  expect verdict(emptied(), state => state.close_as("neo", "P2")) == "allowed"
+  expect verdict(sorted(), state => state.close_as("neo", "P2")) == rule
+}
+
+test "a closed account can't be corrected, reopened or closed by someone else" {
+  var closed = assigned()
+  closed.close_as("neo")
+  rule = "a closed account never changes"
+  expect verdict(closed, state => state.correct_to("tinted")) == rule
+  expect verdict(closed, state => state.closings.remove("P3")) == rule
+  expect verdict(closed, state => state.close_as("mpho")) == rule
+}

@@ -61,6 +61,15 @@ pub State is saved_state.Stored {
       totals_match_hand_grades(before, after),
     )
     proved require kept_totals
+
+    kept_closing = tx.keeps_rule(
+      "only a released parcel with nothing pending is closed",
+      closes_only_finished(before, after),
+    )
+    proved require kept_closing
+
+    kept_closed = tx.keeps_rule("a closed account never changes", keeps_closed(before, after))
+    proved require kept_closed
   }
 }
 
@@ -201,4 +210,23 @@ fn totals_follow(before: State, after: State, amount: readonly fn(Tally) -> Int)
     totals_before: before.hand_totals,
     total: tally => amount(tally),
   )
+}
+
+fn closes_only_finished(before: State, after: State) -> Bool {
+  after.closings.all_changes(before.closings, (id, _, _) => {
+    before.released.get(id) is some(parcel)
+      and parcel.trays.last()?.stones == after.hand_grades.count_under(id)
+  })
+}
+
+fn keeps_closed(before: State, after: State) -> Bool {
+  after.closings.all_old_rows(before.closings, _ => false)
+    and after.hand_grades.all_changes(
+      before.hand_grades,
+      (key, _, _) => not before.closings.has(key.0),
+    )
+    and after.hand_totals.all_changes(
+      before.hand_totals,
+      (key, _, _) => not before.closings.has(key.0),
+    )
 }
