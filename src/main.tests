@@ -148,7 +148,13 @@ fn with_large_parcel(scenario: fn()) {
 fn listed(request: Str) -> List<Text> {
   reply = send("reader", request)
   lines = reply.lines()
-  expect lines[0].starts_with("OK lines={lines.size - 1} ")
+  count = "OK lines={lines.size - 1}"
+  expect if request.starts_with("UNCLOSED") {
+    lines[0] == count
+  } else {
+    lines[0].starts_with("{count} ")
+  }
+
   lines[1..].map(line => "{line}")
 }
 
@@ -787,20 +793,22 @@ test "a review stops at 500 stones" {
   })
 }
 
+fn grade_edge_parcel() {
+  expect send("neo", load_edge) == "OK grades=5"
+  sort("a1 edge 4 2.4 seed=228")
+  expect send("neo", "RELEASE a1") == "OK status=released"
+  expect listed("REVIEW a1") == ["{stone_3} could=e,c,b"]
+  expect_refusals("neo", [
+    ("ASSIGN a1 a 3", "outside"),
+    ("ASSIGN a1 d 3", "outside"),
+    ("ASSIGN a1 white 3", "missing"),
+  ])
+  expect send("neo", "ASSIGN a1 e 3") == "OK pending=0"
+  expect send("neo", "REGRADE a1 c 3 wrong key") == "OK pending=0"
+}
+
 test "the ends of a stone's uncertainty count toward its possible grades" {
-  with_released_parcel(() => {
-    expect send("neo", load_edge) == "OK grades=5"
-    sort("a1 edge 4 2.4 seed=228")
-    expect send("neo", "RELEASE a1") == "OK status=released"
-    expect listed("REVIEW a1") == ["{stone_3} could=e,c,b"]
-    expect_refusals("neo", [
-      ("ASSIGN a1 a 3", "outside"),
-      ("ASSIGN a1 d 3", "outside"),
-      ("ASSIGN a1 white 3", "missing"),
-    ])
-    expect send("neo", "ASSIGN a1 e 3") == "OK pending=0"
-    expect send("neo", "REGRADE a1 c 3 wrong key") == "OK pending=0"
-  })
+  with_released_parcel(grade_edge_parcel)
 }
 
 // Each is a request, and the word that it's refused with.
@@ -836,6 +844,9 @@ test "nothing is graded by hand until its parcel is released" {
     expect_refusals("neo", too_early)
     expect send("neo", "SIGN GB-001 -1 -0.5989 one short") == "OK status=signed"
     expect_refusals("neo", too_early)
+    expect send("sorter", "UNCLOSED") == "OK lines=0"
+    expect send("neo", "RELEASE GB-001") == "OK status=released"
+    expect send("sorter", "UNCLOSED") == "OK lines=1\nparcel GB-001 pending=1"
   })
 }
 
@@ -993,6 +1004,7 @@ fn finish_account() {
     ("REGRADE GB-001 white 3 late", "closed"),
   ])
   expect send("reader", "REVIEW GB-001") == review
+  expect send("reader", "UNCLOSED") == "OK lines=0"
   expect sorting_replies() == at_release
   expect without_times(send("reader", "ACCOUNT GB-001")) == """
     OK lines=6 status=released parcel=GB-001 sorted=4
@@ -1012,5 +1024,44 @@ test "a parcel with no review stones is open until it's closed" {
     expect_refusals("sorter", [("CLOSE P", "denied")])
     expect send("neo", "CLOSE P") == "OK account=closed"
     expect listed("ACCOUNT P").map(without_times).last() == "closed by=neo at=TIME"
+  })
+}
+
+fn numbers_up_to(last: Int) -> Text { List.filled_by(last, at => "{at + 1}").join(" ") }
+
+test "unclosed parcels are listed in byte order, after any name" {
+  with_released_parcel(() => {
+    assign_stone_3()
+    expect send("neo", "CLOSE GB-001") == "OK account=closed"
+    grade_edge_parcel()
+    release_fine_parcel()
+    sort("BIG fine 1200 24 seed=1")
+    assign_three_of_m()
+    expect send("neo", "RELEASE BIG") == "OK status=released"
+    expect_refusals("neo", [("ASSIGN BIG light {numbers_up_to(501)}", "invalid")])
+    expect send("neo", "ASSIGN BIG light {numbers_up_to(500)}") == "OK pending=700"
+
+    unclosed = listed("UNCLOSED")
+    expect unclosed == ["parcel BIG pending=700", "parcel M pending=1", "parcel a1 pending=0"]
+    for after in ["BIG", "C"] { expect listed("UNCLOSED {after}") == unclosed[1..] }
+    expect listed("UNCLOSED B") == unclosed and listed("UNCLOSED a1") == []
+    expect_refusals("sorter", [("UNCLOSED a!", "invalid"), ("UNCLOSED a b", "usage")])
+  })
+}
+
+test "closed accounts take no room among the 500 parcels that are listed" {
+  with_server(() => {
+    log_in("neo")
+    expect send("neo", load_fine) == "OK grades=2"
+    ids = List.filled_by(503, at => "P{at}").sorted()
+    for id in ids {
+      _ = send("neo", "OPEN {id} fine 1 1 inside=0,0\nSIGN {id} -1 -1 empty\nRELEASE {id}")
+    }
+
+    for id in ids[1..3] { expect send("neo", "CLOSE {id}") == "OK account=closed" }
+
+    lines = ids.filter(id => not ids[1..3].has(id)).map(id => "parcel {id} pending=0")
+    expect listed("UNCLOSED") == lines[..500]
+    expect listed("UNCLOSED {ids[501]}") == lines[500..]
   })
 }

@@ -14,6 +14,7 @@ pub type Query =
   | report(parcel: Name)
   | review(parcel: Name, after: Int)
   | account(parcel: Name)
+  | unclosed(after: Name?)
 
 pub type Command =
   | load(Boundaries)
@@ -65,27 +66,30 @@ pub fn parse(line: [u8]) -> Request {
     )
     ["ACCOUNT", id] => :query(:account(parse_name(id)))
     ["CLOSE", id] => :command(:close(parse_name(id)))
+    ["UNCLOSED"] => :query(:unclosed(none))
+    ["UNCLOSED", after] => :query(:unclosed(parse_name(after)))
     else => fail Rejection.usage(form)
   }
 }
 
 // A word that isn't here isn't a command.
 table usage(command: Str) -> Str? {
-  "LOAD"    => "LOAD boundaries grade:carats-carats:color-color ..."
-  "GRADES"  => "GRADES boundaries"
-  "OPEN"    => "OPEN parcel boundaries stones carats [inside=stones,carats] [seed=number]"
-  "STATUS"  => "STATUS"
-  "POLL"    => "POLL parcel [after]"
-  "REPORT"  => "REPORT parcel"
-  "LOGIN"   => "LOGIN token"
-  "SIGN"    => "SIGN parcel stones carats reason ..."
-  "RELEASE" => "RELEASE parcel"
-  "REVIEW"  => "REVIEW parcel [after]"
-  "ASSIGN"  => "ASSIGN parcel grade stone ..."
-  "REGRADE" => "REGRADE parcel grade stone reason ..."
-  "ACCOUNT" => "ACCOUNT parcel"
-  "CLOSE"   => "CLOSE parcel"
-  else      => none
+  "LOAD"     => "LOAD boundaries grade:carats-carats:color-color ..."
+  "GRADES"   => "GRADES boundaries"
+  "OPEN"     => "OPEN parcel boundaries stones carats [inside=stones,carats] [seed=number]"
+  "STATUS"   => "STATUS"
+  "POLL"     => "POLL parcel [after]"
+  "REPORT"   => "REPORT parcel"
+  "LOGIN"    => "LOGIN token"
+  "SIGN"     => "SIGN parcel stones carats reason ..."
+  "RELEASE"  => "RELEASE parcel"
+  "REVIEW"   => "REVIEW parcel [after]"
+  "ASSIGN"   => "ASSIGN parcel grade stone ..."
+  "REGRADE"  => "REGRADE parcel grade stone reason ..."
+  "ACCOUNT"  => "ACCOUNT parcel"
+  "CLOSE"    => "CLOSE parcel"
+  "UNCLOSED" => "UNCLOSED [after]"
+  else       => none
 }
 
 fn parse_name(word: Str) -> Name {

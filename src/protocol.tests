@@ -26,7 +26,7 @@ test "no line makes the parser panic" (line: List<u8>) {
 
 const command_words: List<Text> = [
   "LOAD", "GRADES", "OPEN", "STATUS", "POLL", "REPORT", "LOGIN", "SIGN", "RELEASE", "REVIEW",
-  "ASSIGN", "REGRADE", "ACCOUNT", "CLOSE",
+  "ASSIGN", "REGRADE", "ACCOUNT", "CLOSE", "UNCLOSED",
 ]
 
 test "a line's first word alone decides whether it's a command" (rest: List<u8>) {

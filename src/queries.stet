@@ -38,11 +38,16 @@ pub fn run(state: State, query: Query) -> Text {
       parcel = state.parcel(id)
       listing(progress(parcel), account_lines(parcel, state.account(parcel)))
     }
+    :unclosed(after) => {
+      ids = state.unclosed_after(after, page_size)
+      listing("", ids.map(id => "parcel {id} pending={state.pending_count(id)}"))
+    }
   }
 }
 
 fn listing(heading: Str, lines: [Text]) -> Text {
-  var reply = "OK lines={lines.size} {heading}"
+  var reply = "OK lines={lines.size}"
+  if not heading.is_empty() { reply.add(" {heading}") }
   for line in lines { reply.add("\n{line}") }
   reply
 }

@@ -120,6 +120,22 @@ pub fn State.account(self, parcel: Parcel) -> Account {
   Account(parcel, by_hand, @closings.get(parcel.id))
 }
 
+// The released parcels whose accounts aren't closed, in byte order.
+pub fn State.unclosed_after(self, name: Name?, limit: Int) -> List<Name> {
+  // Closed parcels pile up, so this compares pages of keys, and reads no rows.
+  var found = List<Name>(), passed = name
+  while found.size < limit {
+    page = @released.all().after(passed).limit(limit).keys()
+    last = page.last() else break
+    closed = Set.of(@closings.all().after(passed).through(last).keys())
+    found.append(page.filter(id => not closed.has(id)))
+    passed = last
+  }
+
+  found.truncate(limit)
+  found
+}
+
 pub fn State.assign(edit self, id: Name, by: Supervisor, grade: Name, numbers: [Int], now: Moment) {
   parcel = @parcel_to_grade(id)
   if not parcel.boundaries.has_grade(grade) { fail Rejection.missing(grade) }
