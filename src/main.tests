@@ -8,16 +8,12 @@ import server/scenarios {
 
 with scenarios
 
-fn with_server(scenario: fn()) {
-  scenarios.run(
-    main,
-    settings: [
-      "--listen", "127.0.0.1:8090", "--pace", "1s",
-      "SUPERVISORS=neo:neo-0123456789abcdef,mpho:mpho-0123456789abcdef",
-    ],
-    scenario,
-  )
-}
+const usual_settings: List<Str> = [
+  "--listen", "127.0.0.1:8090", "--pace", "1s",
+  "SUPERVISORS=neo:neo-0123456789abcdef,mpho:mpho-0123456789abcdef",
+]
+
+fn with_server(scenario: fn()) { scenarios.run(main, settings: usual_settings, scenario) }
 
 // Sends a request on the named connection, which stays open. Returns the reply, which is empty if
 // there wasn't one.
@@ -1063,5 +1059,18 @@ test "closed accounts take no room among the 500 parcels that are listed" {
     lines = ids.filter(id => not ids[1..3].has(id)).map(id => "parcel {id} pending=0")
     expect listed("UNCLOSED") == lines[..500]
     expect listed("UNCLOSED {ids[501]}") == lines[500..]
+  })
+}
+
+// The records of the last build that had no hand grading, which signed for GB-001 and released it.
+const released_data = embed "../test/released_data/"
+
+test "a parcel that an earlier build released can be graded and closed" {
+  scenarios.run(main, autostart: false, settings: usual_settings, () => {
+    for (name, contents) in released_data { scenarios.write_file("data/{name}", contents) }
+    start([])
+    log_in("neo")
+    expect listed("UNCLOSED") == ["parcel GB-001 pending=1"]
+    finish_account()
   })
 }
