@@ -514,12 +514,19 @@ fn replies_with_token(token: Str, folder: Str) -> List<Text> {
     "OPEN P1 standard 5 3 inside=4,2.4 seed=228",
     sign_for_shortage,
     "RELEASE P1",
+    "ASSIGN P1 white 3",
+    "REGRADE P1 tinted 3 second look",
+    "CLOSE P1",
   ]
   probes: List<Text> = [
     "STATUS",
     "GRADES standard",
     "POLL P1",
     "REPORT P1",
+    "REVIEW P1",
+    "ACCOUNT P1",
+    "UNCLOSED",
+    "CLOSE P1",
     sign_for_shortage,
     "RELEASE P2",
     "OPEN P2 other 5 3",
@@ -541,13 +548,16 @@ fn replies_with_token(token: Str, folder: Str) -> List<Text> {
   expect scenarios.count_files_containing("seal was intact") > 0
 
   // The runs come one after another, so their times differ.
-  replies.map(reply => reply.split(' ').filter(word => not word.starts_with("at=")).join(" "))
+  replies.map(
+    reply => reply.split(' ').filter(word => word.cut('=').0 is not "at" | "was_at").join(" ")
+  )
 }
 
 test "no reply depends on a supervisor's token, and it's neither logged nor saved" {
   with_server(() => {
     first = replies_with_token("first-0123456789abcdef", "first")
     expect first.has("OK supervisor=neo") and first.has("OK status=released")
+    expect first.has("OK account=closed")
     expect first == replies_with_token("another-and-longer-fedcba9876543210", "second")
   })
 }
@@ -1072,5 +1082,125 @@ test "a parcel that an earlier build released can be graded and closed" {
     log_in("neo")
     expect listed("UNCLOSED") == ["parcel GB-001 pending=1"]
     finish_account()
+  })
+}
+
+test "when two supervisors grade and close at once, each decision is made once" {
+  with_released_parcel(() => {
+    release_fine_parcel()
+    log_in("mpho")
+
+    // Each is a supervisor, the grade that they choose, and the order of their stones.
+    plans: List<(Text, Text, Text)> = [("neo", "light", "1 2 3 4"), ("mpho", "heavy", "4 3 2 1")]
+    replies = simulate(only: [], () => {
+      tasks.map(plans, ((name, grade, stones)) => {
+        ["ASSIGN M {grade} {stones}", "REGRADE M {grade} 1 mine", "CLOSE M"].map(
+          request => send(name, request)
+        )
+      })
+    })
+
+    first = replies.find_where(reply => reply[0] == "OK pending=0")
+      else panic("one of them should assign")
+    closer = replies.find_where(reply => reply[2] == "OK account=closed")
+      else panic("one of them should close")
+    expect replies[1 - first][0].starts_with("ERR graded ")
+      and replies[first][1].starts_with("ERR ")
+    expect replies[1 - closer][2].starts_with("ERR closed ")
+
+    // The other's correction counts unless it came after the closing.
+    kept = if replies[1 - first][1].starts_with("ERR closed ") { 4 } else { 3 }
+    account = listed("ACCOUNT M")
+    expect field(account[first], "hand") == "{kept}"
+      and field(account[1 - first], "hand") == "{4 - kept}"
+    expect field(account[4], "by") == plans[closer].0
+  })
+}
+
+test "whatever fails, an answered decision stays, and one that's sent again isn't made twice" {
+  set_time_limit(120s)
+  with_released_parcel(() => {
+    release_fine_parcel()
+    requests: List<Text> = ["ASSIGN M light 1 2 3 4", "REGRADE M heavy 2 second look", "CLOSE M"]
+    replies = simulate(() => requests.map(request => send("neo", request)))
+
+    // A request that got no reply may still be on its way to the disk.
+    wait(10s)
+    expect listed("REVIEW M").count(line => line.contains(" grade=")) is 0 | 4
+    expect send("retry", "LOGIN neo-0123456789abcdef") == "OK supervisor=neo"
+    for at, request in requests {
+      retry = send("retry", request)
+      expect retry.starts_with("ERR graded ")
+        or retry.starts_with("ERR closed ")
+        or (retry.starts_with("OK ") and not replies[at].starts_with("OK "))
+    }
+
+    expect without_times(send("reader", "ACCOUNT M")) == """
+      OK lines=5 status=released parcel=M sorted=4
+      grade light stones=3 carats=0.0600 hand=3
+      grade heavy stones=1 carats=0.0200 hand=1
+      pending stones=0 carats=0.0000
+      total stones=4 carats=0.0800
+      closed by=neo at=TIME
+      """
+  })
+}
+
+// The grades that a sorter would allow from a stone's line, by the standard boundaries.
+fn possible_by_hand(line: Str) -> List<Text> {
+  (lightest, heaviest) = ends(field(line, "carats"))
+  (palest, darkest) = ends(field(line, "color"))
+  var possible = List<Text>()
+  if lightest < 5_000 { possible.push("small") }
+  if heaviest >= 5_000 and palest < 400 { possible.push("white") }
+  if heaviest >= 5_000 and darkest >= 400 { possible.push("tinted") }
+  possible
+}
+
+fn amounts_by_hand(lines: [Text]) -> Text {
+  weight = lines.map(line => ends(field(line, "carats"))).sum(((low, high)) => (low + high) / 2)
+  "stones={lines.size} carats={weight / 10_000}.{(weight % 10_000).zero_pad(4)}"
+}
+
+// Returns P1's account as a sorter would write it. `chosen` has the grade for each stone's line, if
+// it was given one by hand.
+fn account_on_paper(stones: [Text], chosen: Map<Text, Text>) -> List<Text> {
+  var account = List<Text>()
+  for place in ["small", "white", "tinted", "review"] {
+    lines = stones.filter(line => (chosen.get(line) else field(line, "tray")) == place)
+    account.push(
+      if place == "review" {
+        "pending {amounts_by_hand(lines)}"
+      } else {
+        "grade {place} {amounts_by_hand(lines)} hand={lines.count(line => chosen.has(line))}"
+      }
+    )
+  }
+
+  account.push("total {amounts_by_hand(stones)}")
+  account
+}
+
+test "after each decision, the account is what a sorter would work out on paper" {
+  with_released_parcel(() => {
+    sort("P1 standard 1000 500 seed=2")
+    expect send("neo", "RELEASE P1") == "OK status=released"
+    stones = listed("POLL P1") + listed("POLL P1 500")
+    var chosen = Map<Text, Text>()
+    for at, line in stones.filter(line => field(line, "tray") == "review") {
+      (number, possible) = (line.words().list()[1], possible_by_hand(line))
+      expect listed("REVIEW P1")[at] == "{line} could={possible.join(",")}"
+      (first, second) = (possible[at % 2], possible[1 - at % 2])
+      for (request, grade) in [
+        ("ASSIGN P1 {first} {number}", first),
+        ("REGRADE P1 {second} {number} why", second),
+      ] {
+        expect send("neo", request).starts_with("OK pending=")
+        chosen[line] = grade
+        expect listed("ACCOUNT P1") == account_on_paper(stones, chosen)
+      }
+    }
+
+    expect chosen.size > 3
   })
 }
