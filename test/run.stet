@@ -1,5 +1,6 @@
 // Runs the largest parcel through the built server, with the most grades and many callers, and
-// kills the server partway through. Tests of behavior, races and faults are in src/main.tests.
+// kills the server partway through. Then grades as large a parcel wholly by hand. Tests of
+// behavior, races and faults are in src/main.tests.
 //
 // This starts in an empty folder, with the program's path in PROGRAM and a free port in PORT.
 import exec
@@ -23,6 +24,7 @@ fn main() {
   second_run = start_server(port)
   wait_until_sorted(port, stones - 1)
   sign_and_release(port, polled_weight(port))
+  grade_by_hand(port)
   if exec.stop(second_run, :term, 10s) is not :exited(0) { panic("the server didn't stop cleanly") }
 }
 
@@ -115,4 +117,61 @@ fn sign_and_release(port: net.Port, weight: Carats) {
   )
   expect_reply(port, ["LOGIN {token}", "SIGN P1 -1 {shortage} one short"], "OK status=signed")
   expect_reply(port, ["RELEASE P1"], "OK status=released")
+}
+
+// Returns the reply to a supervisor's request, which has to be accepted within a second.
+fn ask_in_time(port: net.Port, request: Str) -> List<Text> {
+  began = Clock.monotonic()
+  reply = ask(port, ["LOGIN {token}", request])
+  took = Clock.monotonic() - began
+  if took > 1s or not reply[0].starts_with("OK ") {
+    panic("{request.first_bytes(60)} got {reply[0]} after {took}")
+  }
+
+  reply
+}
+
+// Every stone weighs 0.02 ct, which is where `light` meets the 63 other grades.
+fn release_review_parcel(port: net.Port) {
+  heavy = List.filled_by(63, at => {
+    "{at.zero_pad(32)}:0.02-100:{at * 1_000 / 63}-{(at + 1) * 1_000 / 63}"
+  })
+
+  expect_reply(port, ["LOAD fine light:0-0.02:0-1000 {heavy.join(" ")}"], "OK grades=64")
+  expect_reply(port, ["OPEN P2 fine {stones} 2000 seed=1"], "OK seed=1")
+  wait_until_sorted(port, stones)
+  expect_reply(port, ["RELEASE P2"], "OK status=released")
+}
+
+// The next parcel is being sorted meanwhile.
+fn grade_by_hand(port: net.Port) {
+  release_review_parcel(port)
+  expect_reply(port, ["OPEN P3 grid {stones} 400000 seed=1"], "OK seed=1")
+  for done in 0..stones by 500 {
+    if ask_in_time(port, "UNCLOSED P1").last() != "parcel P2 pending={stones - done}" {
+      panic("the wrong number is pending after {done} stones")
+    }
+
+    numbers = ask_in_time(port, "REVIEW P2 {done}")[1..].map(line => "{line.words().list()[1]}")
+    _ = ask_in_time(port, "ASSIGN P2 light {numbers.join(" ")}")
+  }
+
+  possible = field(ask_in_time(port, "REVIEW P2")[1], "could")
+  _ = ask_in_time(port, "REGRADE P2 {possible.split(',').list()[1]} 1 {"x".repeat(500)}")
+  _ = ask_in_time(port, "CLOSE P2")
+  check_closed_account(ask_in_time(port, "ACCOUNT P2")[1..])
+}
+
+fn check_closed_account(lines: [Text]) {
+  if number(lines[0], "hand") != stones - 1 { panic("the correction isn't in the account") }
+  var count = 0, weight: Carats = 0
+  for line in lines[..64] {
+    count += number(line, "stones")
+    weight += Carats.read(field(line, "carats")) else panic("not a weight")
+  }
+
+  if lines[64] != "pending stones=0 carats=0.0000"
+      or lines[65] != "total stones={count} carats={weight}" {
+    panic("the account doesn't add up")
+  }
 }
