@@ -129,7 +129,16 @@ pub spec fn Boundaries.is_possible(self, name: Name, measured: Measurement) -> B
 fn Grade.touches(self, measured: Measurement) -> Bool {
   claim result == might_belong(self, measured)
 
-  @weight.touches(measured.weight) and @color.touches(measured.color)
+  // If any such stone belongs to the grade, then the lightest and palest that could does.
+  Measurement { weight, color } = measured
+  spec lightest = max(@weight.from, weight.value - weight.uncertainty)
+  spec palest = max(@color.from, color.value - color.uncertainty)
+  is_touched = @weight.touches(weight) and @color.touches(color)
+  prove if is_touched {
+    could_be(weight, lightest) and could_be(color, palest) and belongs(self, lightest, palest)
+  }
+
+  is_touched
 }
 
 fn Band.touches(self, reading: Reading) -> Bool {

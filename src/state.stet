@@ -99,6 +99,21 @@ pub fn State.stones_after(self, id: Name, number: Int, limit: Int) -> List<Stone
 
 // ## Hand grading
 
+pub spec fn State.decided(self, id: Name, number: Int) -> HandGrade? {
+  @hand_grades.row((id, number))
+}
+
+pub spec fn State.closing(self, id: Name) -> Closing? { @closings.row(id) }
+
+// Whether that's a possible grade for a review stone of a parcel that's released and not closed.
+pub spec fn State.may_grade(self, id: Name, number: Int, grade: Name) -> Bool {
+  @released.row(id) is some(parcel)
+    and @closing(id) is none
+    and @stones.row((id, number)) is some(stone)
+    and stone.tray == "review"
+    and parcel.boundaries.is_possible(grade, stone.inspected.measured)
+}
+
 pub fn State.review_stones_after(self, id: Name, number: Int, limit: Int) -> List<StoneRecord> {
   @stones.all_with_key(it => it.in_review, id).after((id, number)).limit(limit).values()
 }
@@ -140,7 +155,22 @@ pub fn State.assign(edit self, id: Name, by: Supervisor, grade: Name, numbers: [
   parcel = @parcel_to_grade(id)
   if not parcel.boundaries.has_grade(grade) { fail Rejection.missing(grade) }
   assigned = Decision { grade, supervisor: by.name, at: now }
-  for number in numbers {
+  for done, number in numbers {
+    invariant every other: Name, n: Int {
+      if other == id and numbers[..done].has(n) {
+        (old self).may_grade(id, n, grade)
+          and (old self).decided(id, n) is none
+          and @stones.row((id, n))?.inspected.measured.weight.value is some(weight)
+          and @decided(id, n) == HandGrade { parcel: id, weight, assigned }
+      } else {
+        @decided(other, n) == (old self).decided(other, n)
+      }
+    }
+
+    invariant every key: (Name, Name) {
+      key.0 == id or @hand_totals.row(key) == (old @hand_totals).row(key)
+    }
+
     stone = @review_stone(id, number)
     if @hand_grade(id, number) is some(earlier) {
       fail Rejection.graded(number, earlier.latest().grade)
@@ -166,6 +196,7 @@ pub fn State.regrade(
   if not parcel.boundaries.has_grade(grade) { fail Rejection.missing(grade) }
   stone = @review_stone(id, number)
   graded = @hand_grade(id, number) else fail Rejection.unassigned(number)
+  if graded.parcel != id { panic("a hand grade is saved under its own parcel") }
   if graded.correction is not none { fail Rejection.corrected(number) }
   was = graded.assigned.grade
   if grade == was { fail Rejection.graded(number, grade) }

@@ -265,16 +265,17 @@ test "a correction can't be replaced or removed" {
   expect verdict(corrected(), state => state.grade_as("white")) == decision_rule
 }
 
-const totals_rule = "each hand grade counts once, at its stone's weight"
-
 test "a stone can't be counted for another parcel, or at another weight" {
   for graded in [
     HandGrade { ..white_stone, parcel: "P1" },
     HandGrade { ..white_stone, weight: 6_015 },
   ] {
-    expect verdict(pending(), state => state.put_hand_grade(3, graded)) == totals_rule
+    expect verdict(pending(), state => state.put_hand_grade(3, graded))
+      == "a hand grade has its stone's parcel and weight"
   }
 }
+
+const totals_rule = "each hand grade counts once, toward its latest grade"
 
 test "a total moves with its stones, and not otherwise" {
   expect verdict(pending(), state => state.hand_grades.put(("P3", 3), white_stone)) == totals_rule

@@ -56,9 +56,16 @@ pub State is saved_state.Stored {
     kept_decisions = tx.keeps_rule("no decision is erased", keeps_decisions(before, after))
     proved require kept_decisions
 
+    kept_copy = tx.keeps_rule(
+      "a hand grade has its stone's parcel and weight",
+      copies_stone_record(before, after),
+    )
+    proved require kept_copy
+
     kept_totals = tx.keeps_rule(
-      "each hand grade counts once, at its stone's weight",
-      totals_match_hand_grades(before, after),
+      "each hand grade counts once, toward its latest grade",
+      totals_follow(before, after, tally => tally.stones)
+        and totals_follow(before, after, tally => tally.weight),
     )
     proved require kept_totals
 
@@ -191,14 +198,13 @@ fn keeps_decisions(before: State, after: State) -> Bool {
   })
 }
 
-fn totals_match_hand_grades(before: State, after: State) -> Bool {
-  after.hand_grades.all_changes(before.hand_grades, (key, _, row) => {
-    graded = row else return true
+fn copies_stone_record(before: State, after: State) -> Bool {
+  after.hand_grades.all_changes(before.hand_grades, (key, old_row, new_row) => {
+    // `keeps_decisions` lets no later change alter these.
+    (none, some(graded)) = (old_row, new_row) else return true
     graded.parcel == key.0
       and before.stones.get(key)?.inspected.measured.weight.value == graded.weight
   })
-    and totals_follow(before, after, tally => tally.stones)
-    and totals_follow(before, after, tally => tally.weight)
 }
 
 fn totals_follow(before: State, after: State, amount: readonly fn(Tally) -> Int) -> Bool {
