@@ -1,10 +1,13 @@
 // The requests that write. Each one edits a draft of the State, which is discarded if it fails.
+import ./account { Closing }
+import ./hand_grading { Correction, Decision }
 import ./hopper { Hopper }
 import ./parcel { SignOff }
 import ./protocol { Command }
 import ./rejection { Rejection }
 import ./state { State }
 import ./supervisors { Supervisor }
+import ./units { Name }
 
 // Returns the reply.
 pub fn run(edit state: State, command: Command, supervisor: Supervisor?, now: Moment) -> Text {
@@ -55,6 +58,54 @@ pub fn run(edit state: State, command: Command, supervisor: Supervisor?, now: Mo
   } else {
     state.machine.parcel is none
       or state.machine.parcel?.sign_off == old state.machine.parcel?.sign_off
+  }
+
+  // Hand grading is accepted exactly when it should be.
+  claim if command is :assign(id, grade, stones) {
+    succeeds
+      == (supervisor is not none and every number in stones {
+        (old state).may_grade(id, number, grade) and (old state).decided(id, number) is none
+      })
+  }
+
+  claim if command is :regrade(id, grade, number, _) {
+    succeeds
+      == (supervisor is not none
+        and (old state).may_grade(id, number, grade)
+        and (old state).decided(id, number) is some(was)
+        and was.correction is none
+        and was.assigned.grade != grade)
+  }
+
+  claim if command is :close(id) {
+    succeeds == (supervisor is not none and (old state).may_close(id))
+  }
+
+  // Just the stones that are named get a decision, in the name of the supervisor who sent it.
+  claim if succeeds {
+    every id: Name, number: Int {
+      graded = state.decided(id, number)
+      match command {
+        :assign(named, grade, stones) if named == id and stones.has(number) => supervisor
+            is some(sender)
+          and graded?.assigned == Decision { grade, supervisor: sender.name, at: now }
+        :regrade(named, grade, stone, reason) if named == id and stone == number => supervisor
+            is some(sender)
+          and graded?.correction
+            == Correction { decision: Decision { grade, supervisor: sender.name, at: now }, reason }
+        else => graded == (old state).decided(id, number)
+      }
+    }
+  }
+
+  // The same goes for a closing.
+  claim every id: Name {
+    if succeeds and command == :close(id) {
+      supervisor is some(sender)
+        and state.closing(id) == Closing { supervisor: sender.name, at: now }
+    } else {
+      state.closing(id) == (old state).closing(id)
+    }
   }
 
   match command {

@@ -67,6 +67,7 @@ pub fn State.open(edit self, id: Name, label: Tally, boundaries: Name, take pour
 // A feed is one change, so a crash can't leave a stone between the hopper and its tray.
 pub fn State.feed(edit self) {
   claim @machine.parcel?.sign_off == old @machine.parcel?.sign_off
+  claim identical(@hand_grades, old @hand_grades) and identical(@closings, old @closings)
 
   if @machine.is_sorting() and @machine.feed() is some(stone) {
     id = @machine.parcel?.id else panic("the stone came from a parcel")
@@ -112,6 +113,14 @@ pub spec fn State.may_grade(self, id: Name, number: Int, grade: Name) -> Bool {
     and @stones.row((id, number)) is some(stone)
     and stone.tray == "review"
     and parcel.boundaries.is_possible(grade, stone.inspected.measured)
+}
+
+// Whether the parcel is released and not closed, and has as many hand grades as review stones.
+pub spec fn State.may_close(self, id: Name) -> Bool {
+  @released.row(id) is some(parcel)
+    and @closing(id) is none
+    and parcel.trays.last() is some(review_tray)
+    and review_tray.stones == @hand_grades.count_in(:under(id))
 }
 
 pub fn State.review_stones_after(self, id: Name, number: Int, limit: Int) -> List<StoneRecord> {
