@@ -1,7 +1,13 @@
 # Notes
 
 ## Open questions
-None.
+- **Should a slip that's noticed after the release go on record somehow?** The request for `RELABEL`
+  says "whenever the slip is noticed", but rule 6 says that a released parcel's record never changes,
+  and a parcel that has left can't be held (rule 1). Those rules win: a `RELABEL` that nothing else
+  refuses gets `ERR released`.
+- **Is a second signature right for a parcel that's relabeled after it was signed for?** The first is
+  no longer for the exact difference (rule 1), and can't be changed (rule 6). So it stays in the report
+  but clears nothing, and a parcel that's still held needs a `SIGN` for its new difference.
 
 ## Rules that must always hold
 1. A parcel stays locked in until all of it is sorted, and either its count matches exactly and its
@@ -21,10 +27,13 @@ None.
     weight.
 13. No decision is ever erased. A stone is assigned once, and corrected once at most.
 14. A closed account has nothing pending, and never changes.
+15. Only a named supervisor corrects a label, with a reason, and once at most. The figures as first
+    typed stay in the report for good.
+16. Correcting a label moves no stone, and changes no measurement.
 
 ## Other rules
-- The tolerance is 0.01 ct, plus 0.002 ct times the rounded-down square root of the label's count. No
-  caller can widen it.
+- The tolerance is 0.01 ct, plus 0.002 ct times the rounded-down square root of the label's count, as
+  corrected if it has been. No caller can widen it.
 - Only supervisors log in, and the port is for a trusted network. There's no quota on boundaries.
 - A parcel that's opened is sorted to its end, however long that takes.
 - Stones are compared by number, so `3 03` repeats one. Zero or a negative number gets `ERR stone`,
@@ -40,7 +49,8 @@ None.
 - Two stones are told from one by a shadow that's too long for their weight. They go back to the
   hopper uncounted, and the next feed takes only one. So does a load on which the balance won't settle.
 - Even a parcel that reconciles stays inside until it's released.
-- A difference is recorded once, only for a held parcel, and with a reason of up to 500 bytes.
+- A difference is recorded once, only for a held parcel, and with a reason of up to 500 bytes. A
+  corrected label makes a new difference.
 - A signature that's already saved stays good, whatever its reason.
 - A request can be up to 16,390 bytes long, which is room for the longest token.
 - The server won't start with a token that's one word and then an HTTP version, as in `… HTTP/1.1`,
