@@ -118,6 +118,10 @@ pub fn run(edit state: State, command: Command, supervisor: Supervisor?, now: Mo
       state.open(opening.id, opening.label, opening.boundaries, Hopper(opening.contents, seed))
       "OK seed={seed}"
     }
+    :relabel(id, label, reason) => {
+      state.relabel(id, supervisor else fail Rejection.denied, label, reason, now)
+      "OK status={state.parcel(id).status().name}"
+    }
     :sign(id, difference, reason) => {
       state.sign(id, supervisor else fail Rejection.denied, difference, reason, now)
       "OK status=signed"

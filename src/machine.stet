@@ -3,7 +3,7 @@ import server/store
 import ./grading { Boundaries, surely_belongs }
 import ./hopper { Hopper }
 import ./inspection { Inspected }
-import ./parcel { is_tolerance_for, Parcel, SignOff }
+import ./parcel { is_tolerance_for, NewReason, Parcel, SignOff }
 import ./rejection { Rejection }
 import ./units { could_be, Name, Tally }
 
@@ -17,14 +17,20 @@ pub type Machine {
   // A parcel isn't sorted until its last stone has left the hopper, so none is left for the next.
   claim (@hopper.left.stones > 0) == (@parcel is some(inside) and not inside.is_sorted)
   claim if @parcel is some(inside) { inside.released_at is none }
-  // Nothing displaces a parcel or changes its terms, and it leaves only when its trays may unlock.
+  // Nothing displaces a parcel or changes its terms, but for one correction of its label that keeps
+  // the first figures. It leaves only when its trays may unlock.
   claim every method {
     if old @parcel is some(was) {
       match @parcel {
         some(now) => now.id == was.id
-          and now.label == was.label
-          and now.tolerance == was.tolerance
           and now.boundaries == was.boundaries
+          and if now.relabeling == was.relabeling {
+            now.label == was.label and now.tolerance == was.tolerance
+          } else {
+            was.relabeling is none
+              and now.relabeling?.was == was.label
+              and is_tolerance_for(now.label.stones, now.tolerance)
+          }
         none => was.may_unlock()
       }
     }
@@ -151,6 +157,19 @@ pub fn Machine.feed(edit self) -> StoneRecord? {
       StoneRecord { number: parcel.total().stones, tray: parcel.tray_name(tray), inspected }
     }
   }
+}
+
+pub fn Machine.relabel(
+  edit self,
+  id: Name,
+  label: Tally,
+  supervisor: Name,
+  reason: NewReason,
+  now: Moment,
+) {
+  var parcel = @parcel_named(id)
+  parcel.relabel(label, supervisor, reason, now)
+  @parcel = parcel
 }
 
 pub fn Machine.sign(edit self, id: Name, sign_off: SignOff) {

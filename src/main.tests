@@ -1204,3 +1204,137 @@ test "after each decision, the account is what a sorter would work out on paper"
     expect chosen.size > 3
   })
 }
+
+// ## Correcting a label
+
+test "a faulty correction gets the first refusal that applies, and changes nothing" {
+  with_review_stone(() => {
+    report = send("reader", "REPORT GB-001")
+    expect report.starts_with("OK lines=8 status=held ")
+    expect_refusals("sorter", [
+      ("RELABEL GB-001 4 2.4", "usage"),
+      ("RELABEL nope 0 0 slip", "invalid"),
+      ("RELABEL GB-001 4 2.4 slip", "denied"),
+      ("RELABEL GB-001 5 3 slip", "denied"),
+      ("RELABEL nope 4 2.4 slip", "denied"),
+    ])
+    expect_refusals("neo", [
+      ("RELABEL GB-001 4 2.4", "usage"),
+      ("RELABEL GB-001 4 2.4 ...", "invalid"),
+      ("RELABEL GB-001 0 0 slip", "invalid"),
+      ("RELABEL GB-001 4 0.07 slip", "invalid"),
+      ("RELABEL GB-001 4 2.40001 slip", "invalid"),
+      ("RELABEL nope 4 2.4 slip", "missing"),
+      ("RELABEL GB-001 5 3.00 slip", "label"),
+    ])
+    expect send("reader", "REPORT GB-001") == report
+  })
+}
+
+const correct_label = "RELABEL GB-001 4 2.4 copied from the wrong packet"
+
+const relabeled_report = """
+  tray small stones=1 carats=0.4266
+  tray white stones=0 carats=0.0000
+  tray tinted stones=2 carats=1.3731
+  tray review stones=1 carats=0.6014
+  total stones=4 carats=2.4011
+  label stones=4 carats=2.4000
+  difference stones=0 carats=0.0011 tolerance=0.0140
+  run boundaries=standard remeasured=1 doubles=1 unsettled=0
+  relabeled by=mpho at=TIME was_stones=5 was_carats=3.0000 reason=copied from the wrong packet
+  """
+
+fn stone_replies() -> List<Text> {
+  ["POLL", "REVIEW", "ACCOUNT"].map(request => send("reader", "{request} GB-001"))
+}
+
+// Takes the held GB-001 through a correction and a crash, to its release.
+fn relabel_and_release() {
+  while_held = stone_replies()
+  log_in("mpho")
+  expect send("mpho", correct_label) == "OK status=reconciled"
+  expect stone_replies() == while_held.map(reply => reply.replace("=held ", "=reconciled "))
+  report = send("reader", "REPORT GB-001")
+  expect without_times(report)
+    == "OK lines=9 status=reconciled parcel=GB-001 sorted=4\n{relabeled_report}"
+
+  kill()
+  for name in ["neo", "reader"] { scenarios.close(name) }
+  start([])
+  log_in("neo")
+  expect_refusals("neo", [(correct_label, "label"), ("RELABEL GB-001 5 3 back again", "label")])
+  expect send("reader", "REPORT GB-001") == report
+  expect send("neo", "RELEASE GB-001") == "OK status=released"
+  lines = listed("REPORT GB-001")
+  expect report.ends_with(lines[..9].join("\n"))
+  expect lines[9..].map(without_times) == ["released at=TIME"]
+}
+
+test "a label is corrected once, and its first figures outlast a crash and the release" {
+  with_review_stone(relabel_and_release)
+}
+
+// Starts the server with neo logged in, and with this parcel sorted.
+fn with_sorted(opening: Str, scenario: fn()) {
+  with_machine(() => {
+    log_in("neo")
+    sort(opening)
+    scenario()
+  })
+}
+
+test "the tolerance and the difference to sign for follow the corrected label" {
+  with_sorted("GB-002 standard 400 24 inside=4,2.4 seed=228", () => {
+    expect listed("REPORT GB-002").has("difference stones=-396 carats=-21.5989 tolerance=0.0500")
+    expect send("neo", "RELABEL GB-002 4 2.42 stuck key") == "OK status=held"
+    expect_refusals("neo", [
+      ("RELEASE GB-002", "locked"),
+      ("SIGN GB-002 -396 -21.5989 short", "mismatch"),
+    ])
+    expect send("neo", "SIGN GB-002 0 -0.0189 a little light") == "OK status=signed"
+    expect send("neo", "RELEASE GB-002") == "OK status=released"
+    expect listed("REPORT GB-002")[5..].map(without_times).join("\n") == """
+      label stones=4 carats=2.4200
+      difference stones=0 carats=-0.0189 tolerance=0.0140
+      run boundaries=standard remeasured=1 doubles=1 unsettled=0
+      relabeled by=neo at=TIME was_stones=400 was_carats=24.0000 reason=stuck key
+      signed by=neo at=TIME stones=0 carats=-0.0189 reason=a little light
+      released at=TIME
+      """
+  })
+}
+
+test "a reconciled parcel is held if its corrected label differs from the trays" {
+  with_sorted("GB-003 standard 4 2.4 seed=228", () => {
+    expect send("neo", "STATUS").starts_with("OK status=reconciled ")
+    expect send("neo", "RELABEL GB-003 5 2.4 the packet says five") == "OK status=held"
+    expect listed("REPORT GB-003").has("difference stones=-1 carats=0.0011 tolerance=0.0140")
+    expect_refusals("neo", [("RELEASE GB-003", "locked")])
+  })
+}
+
+test "a parcel that's relabeled while it's sorted goes on to the same stones" {
+  with_machine(() => {
+    log_in("neo")
+    expect send("neo", "OPEN GB-004 standard 4 2.4 seed=228") == "OK seed=228"
+    expect send("neo", "RELABEL GB-004 4 2.4151 two digits left off") == "OK status=sorting"
+    wait(20s)
+    expect send("neo", "POLL GB-004") == stones_of_seed_228.replace("P1", "GB-004")
+    expect listed("REPORT GB-004").has("difference stones=0 carats=-0.0140 tolerance=0.0140")
+  })
+}
+
+test "a released parcel can't be relabeled, and nor is the one inside in its place" {
+  with_released_parcel(() => {
+    sort("P2 standard 5 3 inside=4,2.4 seed=228")
+    reports = (listed("REPORT GB-001"), listed("REPORT P2"))
+    expect_refusals("sorter", [(correct_label, "denied")])
+    expect_refusals("neo", [("RELABEL GB-001 5 3 slip", "label"), (correct_label, "released")])
+    expect (listed("REPORT GB-001"), listed("REPORT P2")) == reports
+
+    expect send("neo", "RELABEL P2 4 2.4 slip") == "OK status=reconciled"
+    expect send("neo", "RELEASE P2") == "OK status=released"
+    expect_refusals("neo", [("RELABEL P2 5 3 back again", "label")])
+  })
+}

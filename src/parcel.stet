@@ -24,6 +24,9 @@ pub fn has_letter_or_digit(text: Str) -> Bool { text.bytes.any(c => c.is_letter(
 
 pub data SignOff { supervisor: Name, difference: Tally, reason: Reason, at: Moment }
 
+// The correction of a mistyped label. `was` has the figures as first typed.
+pub data Relabeling { supervisor: Name, was: Tally, reason: NewReason, at: Moment }
+
 pub type Parcel {
   pub readonly id: Name,
   pub readonly label: Tally,
@@ -36,6 +39,7 @@ pub type Parcel {
   pub readonly is_sorted: Bool = false,
   pub readonly sign_off: SignOff? = none,
   pub readonly released_at: Moment? = none,
+  pub readonly relabeling: Relabeling? = none,
 } where trays.size == boundaries.grades.size + 1
   claim if @sign_off is some(signed) { @is_sorted and @differs_by(signed.difference) }
   claim if @released_at is not none { @may_unlock() }
@@ -143,6 +147,23 @@ pub fn Parcel.status(self) -> Status {
   if @sign_off is not none { return :signed }
   difference = @difference()
   if difference.stones == 0 and difference.weight.abs() <= @tolerance { :reconciled } else { :held }
+}
+
+pub fn Parcel.relabel(edit self, label: Tally, supervisor: Name, reason: NewReason, now: Moment) {
+  require label.stones >= 1
+
+  @check_new_label(label)
+  if @released_at is not none { fail Rejection.released }
+  if @sign_off is not none { fail Rejection.cleared }
+  @relabeling = Relabeling { supervisor, was: @label, reason, at: now }
+  @label = label
+  @tolerance = tolerance_for(label.stones)
+}
+
+// A label is corrected once, and only to other figures.
+pub fn Parcel.check_new_label(self, label: Tally) {
+  if @relabeling is not none { fail Rejection.relabeled }
+  if label == @label { fail Rejection.same_label }
 }
 
 // ## Releasing

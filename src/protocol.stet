@@ -19,6 +19,7 @@ pub type Query =
 pub type Command =
   | load(Boundaries)
   | open(Opening)
+  | relabel(parcel: Name, label: Tally, reason: NewReason)
   | sign(parcel: Name, difference: Tally, reason: NewReason)
   | release(parcel: Name)
   | assign(parcel: Name, grade: Name, stones: Batch)
@@ -54,6 +55,8 @@ pub fn parse(line: [u8]) -> Request {
     ["REPORT", id] => :query(:report(parse_name(id)))
     // A token may have spaces in it, so it's the rest of the line.
     ["LOGIN", _, ..] => :log_in(text.trim().trim_prefix(command).trim())
+    ["RELABEL", id, stones, carats, _, ..] =>
+      :command(:relabel(parse_name(id), parse_label(stones, carats), parse_reason(words[4..])))
     ["SIGN", id, stones, carats, _, ..] =>
       :command(:sign(parse_name(id), parse_tally(stones, carats), parse_reason(words[4..])))
     ["RELEASE", id] => :command(:release(parse_name(id)))
@@ -81,6 +84,7 @@ table usage(command: Str) -> Str? {
   "POLL"     => "POLL parcel [after]"
   "REPORT"   => "REPORT parcel"
   "LOGIN"    => "LOGIN token"
+  "RELABEL"  => "RELABEL parcel stones carats reason ..."
   "SIGN"     => "SIGN parcel stones carats reason ..."
   "RELEASE"  => "RELEASE parcel"
   "REVIEW"   => "REVIEW parcel [after]"
@@ -110,6 +114,16 @@ fn parse_tally(stones: Str, carats: Str) -> Tally {
 
 // ## Parcels
 
+const parcel_limits = "a parcel has 1 to 100000 stones, of 0.02 to 40 ct each"
+
+fn is_label(figures: Tally) -> Bool { figures.stones >= 1 and hopper.can_hold(figures) }
+
+fn parse_label(stones: Str, carats: Str) -> Tally {
+  label = parse_tally(stones, carats)
+  if not is_label(label) { fail Rejection.invalid(parcel_limits) }
+  label
+}
+
 fn parse_opening(id: Str, boundaries: Str, label: Tally, options: [Str]) -> Opening {
   var opening = Opening {
     id: parse_name(id),
@@ -127,8 +141,8 @@ fn parse_opening(id: Str, boundaries: Str, label: Tally, options: [Str]) -> Open
     }
   }
 
-  if label.stones < 1 or not hopper.can_hold(label) or not hopper.can_hold(opening.contents) {
-    fail Rejection.invalid("a parcel has 1 to 100000 stones, of 0.02 to 40 ct each")
+  if not is_label(label) or not hopper.can_hold(opening.contents) {
+    fail Rejection.invalid(parcel_limits)
   }
 
   opening

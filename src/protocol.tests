@@ -26,7 +26,7 @@ test "no line makes the parser panic" (line: List<u8>) {
 
 const command_words: List<Text> = [
   "LOAD", "GRADES", "OPEN", "STATUS", "POLL", "REPORT", "LOGIN", "SIGN", "RELEASE", "REVIEW",
-  "ASSIGN", "REGRADE", "ACCOUNT", "CLOSE", "UNCLOSED",
+  "ASSIGN", "REGRADE", "ACCOUNT", "CLOSE", "UNCLOSED", "RELABEL",
 ]
 
 test "a line's first word alone decides whether it's a command" (rest: List<u8>) {
@@ -54,6 +54,7 @@ test "no number makes the parser panic, wherever it stands" {
         "OPEN P1 std {a} {b}",
         "OPEN P1 std 1 1 inside={a},{b} seed={a}",
         "SIGN P1 {a} {b} why",
+        "RELABEL P1 {a} {b} why",
         "LOAD a all:0-{a}:0-{b}",
         "POLL P1 {a}",
         "REVIEW P1 {a}",
@@ -128,5 +129,18 @@ test "a correction's reason follows a signature's rules" {
   expect refusal("REGRADE P1 white 3").starts_with("ERR usage REGRADE ")
   for reason in ["é  7", "...", "\u{a0}", "a\u{1b}[2K", "x".repeat(500), "x".repeat(501)] {
     expect refusal("REGRADE P1 white 3 {reason}") == refusal("SIGN P1 1 0.5 {reason}")
+  }
+}
+
+test "a corrected label follows OPEN's rules, and its reason follows SIGN's" {
+  expect refusal("RELABEL P1 4 2.4").starts_with("ERR usage RELABEL ")
+  for stones in ["-1", "0", "1", "1.5", "100000", "100001"] {
+    for carats in ["-1", "0", "0.0199", "0.02", "1.00001", "40", "40.0001", "4000000", "x"] {
+      expect refusal("RELABEL P1 {stones} {carats} why") == refusal("OPEN P1 std {stones} {carats}")
+    }
+  }
+
+  for reason in ["é  7", "...", "\u{a0}", "a\u{1b}[2K", "x".repeat(500), "x".repeat(501)] {
+    expect refusal("RELABEL P1 1 0.5 {reason}") == refusal("SIGN P1 1 0.5 {reason}")
   }
 }

@@ -4,7 +4,7 @@ import ./grading { Grade }
 import ./hand_grading { Decision, HandGrade }
 import ./inspection { Inspected }
 import ./machine { StoneRecord }
-import ./parcel { Parcel, SignOff }
+import ./parcel { Parcel, Relabeling, SignOff }
 import ./protocol { Query }
 import ./state { State }
 import ./units { amounts, carats, Measurement }
@@ -91,6 +91,13 @@ fn reconciliation(parcel: Parcel) -> List<Text> {
     "run boundaries={parcel.boundaries.name} remeasured={parcel.remeasured}"
       + " doubles={parcel.doubles} unsettled={parcel.unsettled}"
   )
+  if parcel.relabeling is some(Relabeling { supervisor, was, reason, at }) {
+    lines.push(
+      "relabeled by={supervisor} at={at} was_stones={was.stones} was_carats={carats(was.weight)}"
+        + " reason={reason}"
+    )
+  }
+
   if parcel.sign_off is some(SignOff { supervisor, difference, reason, at }) {
     lines.push("signed by={supervisor} at={at} {amounts(difference)} reason={reason}")
   }

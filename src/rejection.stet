@@ -18,6 +18,8 @@ pub type Rejection =
   | denied
   | cleared
   | mismatch(difference: Tally)
+  | relabeled
+  | same_label
   | inside
   | closed
   | pending(stones: Int)
@@ -47,6 +49,8 @@ pub fn Rejection.reply(self) -> Text {
     :denied => "ERR denied only a supervisor who has logged in may do that"
     :cleared => "ERR cleared the parcel can already be released"
     :mismatch(difference) => "ERR mismatch the difference to record is {amounts(difference)}"
+    :relabeled => "ERR label the label has already been corrected"
+    :same_label => "ERR label that's what the label already says"
     :inside => "ERR inside the parcel hasn't been released"
     :closed => "ERR closed the parcel's account is final"
     :pending(stones) =>

@@ -75,6 +75,23 @@ pub fn State.feed(edit self) {
   }
 }
 
+pub fn State.relabel(
+  edit self,
+  id: Name,
+  by: Supervisor,
+  label: Tally,
+  reason: NewReason,
+  now: Moment,
+) {
+  // A released parcel's record never changes, but any other refusal comes first.
+  if @released.get(id) is some(left) {
+    left.check_new_label(label)
+    fail Rejection.released
+  }
+
+  @machine.relabel(id, label, by.name, reason, now)
+}
+
 pub fn State.sign(
   edit self,
   id: Name,

@@ -175,6 +175,59 @@ test "what's on record can't be changed or removed" {
     == "loaded boundaries never change"
 }
 
+// ## Correcting a label
+
+fn State.relabel_as(edit self, supervisor: Name, label: Tally = one) {
+  @machine.relabel("P2", label, supervisor, "why", Moment.epoch())
+}
+
+// P2 has just been opened with the first label, and then given the second.
+fn relabeled(typed: Tally, label: Tally, supervisor: Name = "neo") -> State {
+  var state = opened()
+  state.machine = machine_with("P2", typed)
+  state.relabel_as(supervisor, label)
+  state
+}
+
+const three: Tally = Tally { stones: 3, weight: 3 * carat }
+
+test "a label's correction has to keep the figures as first typed" {
+  expect verdict(opened(), state => state.relabel_as("neo")) == "allowed"
+  expect verdict(opened(), state => { state.machine = relabeled(three, one).machine }) == stay_rule
+}
+
+test "a label's correction can't be removed, replaced or followed by another" {
+  for other in [
+    machine_with("P2", one),
+    relabeled(two, one, "mpho").machine,
+    relabeled(two, three).machine,
+    relabeled(one, three).machine,
+  ] {
+    expect verdict(relabeled(two, one), state => { state.machine = other }) == stay_rule
+  }
+}
+
+test "a parcel can't gain a correction as it enters or leaves" {
+  var empty = opened()
+  empty.machine = Machine()
+  expect verdict(empty, state => { state.machine = relabeled(one, two).machine })
+    == "a parcel starts fresh"
+
+  var other = relabeled(one, two)
+  while other.machine.is_sorting() { other.feed() }
+  expect stay_rule == verdict(sorted(), state => {
+    state.machine = other.machine
+    state.release("P2", Moment.epoch())
+  })
+}
+
+test "no stone can move along with a label's correction" {
+  expect "correcting a label moves no stone" == verdict(opened(), state => {
+    state.relabel_as("neo")
+    state.feed()
+  })
+}
+
 // ## Hand grading
 
 // P3 is sorted and still inside. Its stone 3 is in review, and could be white or tinted.

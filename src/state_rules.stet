@@ -37,6 +37,12 @@ pub State is saved_state.Stored {
       tx.keeps_rule("a new signature gives a reason", gives_reason(before.machine, after.machine))
     proved require kept_reason
 
+    kept_still = tx.keeps_rule(
+      "correcting a label moves no stone",
+      relabels_in_place(before.machine, after.machine),
+    )
+    proved require kept_still
+
     kept_count =
       tx.keeps_rule("no stone appears or disappears", keeps_count(before.machine, after.machine))
     proved require kept_count
@@ -80,31 +86,52 @@ pub State is saved_state.Stored {
   }
 }
 
-// A parcel that enters has a name of its own, no signature and empty trays.
+// A parcel that enters has a name of its own, no signature, no correction and empty trays.
 fn starts_fresh(before: State, after: State) -> Bool {
   if before.machine.parcel is not none { return true }
   opened = after.machine.parcel else return true
   not before.released.has(opened.id)
     and opened.sign_off is none
+    and opened.relabeling is none
     and opened.trays.all(tray => tray == Tally {})
 }
 
 // The parcel that was inside is still there, or else is among the released ones just as it was.
 fn stays_until_released(before: State, after: State) -> Bool {
   was = before.machine.parcel else return true
-  if after.machine.parcel is some(now) { return has_same_terms(was, now) }
+  if after.machine.parcel is some(now) {
+    return is_same_parcel(was, now) and (has_same_label(was, now) or corrects_label(was, now))
+  }
+
   left = after.released.get(was.id) else return false
-  has_same_terms(was, left)
+  is_same_parcel(was, left)
+    and has_same_label(was, left)
     and left.trays == was.trays
     and left.sign_off == was.sign_off
     and left.released_at is not none
 }
 
-fn has_same_terms(was: Parcel, now: Parcel) -> Bool {
-  now.id == was.id
-    and now.label == was.label
-    and now.tolerance == was.tolerance
-    and now.boundaries == was.boundaries
+fn is_same_parcel(was: Parcel, now: Parcel) -> Bool {
+  now.id == was.id and now.boundaries == was.boundaries
+}
+
+fn has_same_label(was: Parcel, now: Parcel) -> Bool {
+  now.label == was.label and now.tolerance == was.tolerance and now.relabeling == was.relabeling
+}
+
+// It's the label's only correction, it keeps the first figures, and the tolerance follows the
+// count.
+fn corrects_label(was: Parcel, now: Parcel) -> Bool {
+  was.relabeling is none
+    and now.relabeling?.was == was.label
+    and now.label.stones >= 1
+    and now.tolerance == 100 + 20 * now.label.stones.isqrt()
+}
+
+fn relabels_in_place(before: Machine, after: Machine) -> Bool {
+  was = before.parcel else return true
+  now = after.parcel else return true
+  now.relabeling == was.relabeling or (now.trays == was.trays and after.hopper == before.hopper)
 }
 
 fn releases_only_cleared(before: State, after: State) -> Bool {
