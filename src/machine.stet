@@ -42,10 +42,16 @@ pub type Machine {
         == old @hopper.left.stones + was.trays.sum(tray => tray.stones)
     }
   }
-  // A signature stays as it was recorded, and so do the trays that it's for.
+  // A signature stays as it was recorded, and so do the trays that it's for. If the label is
+  // corrected, it's kept with the first figures.
   claim every method {
     if old @parcel is some(was) and was.sign_off is not none and @parcel is some(now) {
-      now.sign_off == was.sign_off and now.trays == was.trays
+      now.trays == was.trays
+        and if now.relabeling == was.relabeling {
+          now.sign_off == was.sign_off
+        } else {
+          now.relabeling?.earlier_sign_off == was.sign_off
+        }
     }
   }
 

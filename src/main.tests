@@ -1338,3 +1338,48 @@ test "a released parcel can't be relabeled, and nor is the one inside in its pla
     expect_refusals("neo", [("RELABEL P2 5 3 back again", "label")])
   })
 }
+
+test "a parcel that was signed for by mistake can reconcile, and its signature stays on record" {
+  with_held_parcel(() => {
+    log_in("neo")
+    expect send("neo", sign_for_shortage) == "OK status=signed"
+    signature = listed("REPORT P1")[8]
+    expect_refusals("neo", [("RELABEL P1 5 3 slip", "label")])
+    expect send("neo", "RELABEL P1 4 2.4 nothing was lost") == "OK status=reconciled"
+    expect_refusals("neo", [(sign_for_shortage, "cleared")])
+    expect send("neo", "RELEASE P1") == "OK status=released"
+
+    report = listed("REPORT P1")
+    expect report[9] == signature
+    expect report[8..].map(without_times).join("\n") == """
+      relabeled by=neo at=TIME was_stones=5 was_carats=3.0000 reason=nothing was lost
+      signed by=neo at=TIME stones=-1 carats=-0.5989 reason=one stone short, seal was intact
+      released at=TIME
+      """
+  })
+}
+
+test "a signature for the first label doesn't cover a difference from the corrected one" {
+  with_held_parcel(() => {
+    for name in ["neo", "mpho"] { log_in(name) }
+    expect send("neo", sign_for_shortage) == "OK status=signed"
+    signature = listed("REPORT P1")[8]
+    expect send("neo", "RELABEL P1 6 3.6 the packet says six") == "OK status=held"
+    expect_refusals("neo", [("RELEASE P1", "locked"), (sign_for_shortage, "mismatch")])
+    expect send("mpho", "SIGN P1 -2 -1.1989 two short") == "OK status=signed"
+    expect_refusals("neo", [("SIGN P1 -2 -1.1989 two short", "cleared")])
+    expect send("neo", "RELEASE P1") == "OK status=released"
+
+    power_loss()
+    start([])
+    scenarios.close("reader")
+    report = listed("REPORT P1")
+    expect report[9] == signature
+    expect report[8..].map(without_times).join("\n") == """
+      relabeled by=neo at=TIME was_stones=5 was_carats=3.0000 reason=the packet says six
+      signed by=neo at=TIME stones=-1 carats=-0.5989 reason=one stone short, seal was intact
+      signed by=mpho at=TIME stones=-2 carats=-1.1989 reason=two short
+      released at=TIME
+      """
+  })
+}

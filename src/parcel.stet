@@ -25,7 +25,13 @@ pub fn has_letter_or_digit(text: Str) -> Bool { text.bytes.any(c => c.is_letter(
 pub data SignOff { supervisor: Name, difference: Tally, reason: Reason, at: Moment }
 
 // The correction of a mistyped label. `was` has the figures as first typed.
-pub data Relabeling { supervisor: Name, was: Tally, reason: NewReason, at: Moment }
+pub data Relabeling {
+  supervisor: Name,
+  was: Tally,
+  earlier_sign_off: SignOff?,  // This was for a difference from `was`, so it clears nothing now.
+  reason: NewReason,
+  at: Moment,
+}
 
 pub type Parcel {
   pub readonly id: Name,
@@ -154,8 +160,8 @@ pub fn Parcel.relabel(edit self, label: Tally, supervisor: Name, reason: NewReas
 
   @check_new_label(label)
   if @released_at is not none { fail Rejection.released }
-  if @sign_off is not none { fail Rejection.cleared }
-  @relabeling = Relabeling { supervisor, was: @label, reason, at: now }
+  @relabeling = Relabeling { supervisor, was: @label, earlier_sign_off: @sign_off, reason, at: now }
+  @sign_off = none
   @label = label
   @tolerance = tolerance_for(label.stones)
 }

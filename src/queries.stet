@@ -91,19 +91,22 @@ fn reconciliation(parcel: Parcel) -> List<Text> {
     "run boundaries={parcel.boundaries.name} remeasured={parcel.remeasured}"
       + " doubles={parcel.doubles} unsettled={parcel.unsettled}"
   )
-  if parcel.relabeling is some(Relabeling { supervisor, was, reason, at }) {
+  if parcel.relabeling is some(Relabeling { supervisor, was, earlier_sign_off, reason, at }) {
     lines.push(
       "relabeled by={supervisor} at={at} was_stones={was.stones} was_carats={carats(was.weight)}"
         + " reason={reason}"
     )
+    if earlier_sign_off is some(signed) { lines.push(signature_line(signed)) }
   }
 
-  if parcel.sign_off is some(SignOff { supervisor, difference, reason, at }) {
-    lines.push("signed by={supervisor} at={at} {amounts(difference)} reason={reason}")
-  }
-
+  if parcel.sign_off is some(signed) { lines.push(signature_line(signed)) }
   if parcel.released_at is some(at) { lines.push("released at={at}") }
   lines
+}
+
+fn signature_line(signed: SignOff) -> Text {
+  SignOff { supervisor, difference, reason, at } = signed
+  "signed by={supervisor} at={at} {amounts(difference)} reason={reason}"
 }
 
 fn account_lines(parcel: Parcel, account: Account) -> List<Text> {

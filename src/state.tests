@@ -228,6 +228,26 @@ test "no stone can move along with a label's correction" {
   })
 }
 
+test "a label's correction can't lose, replace or add a signature" {
+  rule = "a signature never changes"
+  expect verdict(signed_by("neo"), state => state.relabel_as("neo")) == "allowed"
+  for (before, other) in [
+    (signed_by("neo"), sorted(one)),
+    (signed_by("neo"), signed_by("mpho")),
+    (sorted(one), signed_by("neo")),
+  ] {
+    expect rule == verdict(before, state => {
+      state.machine = other.machine
+      state.relabel_as("neo")
+    })
+  }
+
+  expect rule == verdict(signed_by("neo"), state => {
+    state.relabel_as("neo", three)
+    state.sign_as("neo")
+  })
+}
+
 // ## Hand grading
 
 // P3 is sorted and still inside. Its stone 3 is in review, and could be white or tinted.

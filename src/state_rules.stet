@@ -151,9 +151,15 @@ fn is_accounted_for(parcel: Parcel) -> Bool {
     or parcel.sign_off?.difference == Tally { stones, weight }
 }
 
+// When a label is corrected, any signature is kept with the first figures.
 fn keeps_signature(before: Machine, after: Machine) -> Bool {
-  signed = before.parcel?.sign_off else return true
-  after.parcel is none or after.parcel?.sign_off == signed
+  was = before.parcel else return true
+  now = after.parcel else return true
+  if now.relabeling == was.relabeling {
+    was.sign_off is none or now.sign_off == was.sign_off
+  } else {
+    now.relabeling?.earlier_sign_off == was.sign_off and now.sign_off is none
+  }
 }
 
 // A signature that was saved before this rule may have any reason.
