@@ -1383,3 +1383,26 @@ test "a signature for the first label doesn't cover a difference from the correc
       """
   })
 }
+
+// The records of the last build that couldn't correct a label, which opened GB-001 and held it.
+const held_data = embed "../test/held_data/"
+
+test "a parcel that an earlier build opened can be relabeled" {
+  scenarios.run(main, autostart: false, settings: usual_settings, () => {
+    for (name, contents) in held_data { scenarios.write_file("data/{name}", contents) }
+    start([])
+    log_in("neo")
+    relabel_and_release()
+  })
+}
+
+test "a signature that was saved with a blank reason outlasts its label's correction" {
+  scenarios.run(main, autostart: false, settings: usual_settings, () => {
+    for (name, contents) in old_data { scenarios.write_file("data/{name}", contents) }
+    start([])
+    log_in("neo")
+    signature = listed("REPORT P").last()
+    expect send("neo", "RELABEL P 2 1 the packet says two") == "OK status=held"
+    expect listed("REPORT P").last() == signature
+  })
+}
