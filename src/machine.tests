@@ -59,6 +59,33 @@ test "a parcel is held if a stone is missing, added or swapped, or if it's empty
   expect records.size == stones
 }
 
+test "a parcel that's relabeled after any feed ends as if it had been typed that way" (
+  stones: Count,
+  average: Average,
+  feeds: Count,
+  seed: Int,
+) {
+  contents = Tally { stones, weight: stones * average }
+  wrong = Tally { stones: 10 * stones, weight: 10 * stones * average }
+  (typed, label) = each((wrong, contents), (contents, wrong))
+  var machine = Machine(), records = List<StoneRecord>()
+  machine.open("P1", typed, standard(), Hopper(contents, seed))
+  for _ in 1..feeds {
+    if machine.is_sorting() and machine.feed() is some(record) { records.push(record) }
+  }
+
+  machine.relabel("P1", label, "neo", "why", Moment.epoch())
+  while machine.is_sorting() {
+    if machine.feed() is some(record) { records.push(record) }
+  }
+
+  parcel = machine.parcel_named("P1")
+  (expected, expected_records) = sort(label, contents, seed)
+  expect records == expected_records and parcel.trays == expected.trays
+  expect (parcel.tolerance, parcel.difference(), parcel.status())
+    == (expected.tolerance, expected.difference(), expected.status())
+}
+
 test "a second parcel is refused" {
   one = Tally { stones: 1, weight: carat }
   var machine = Machine()

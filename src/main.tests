@@ -513,6 +513,7 @@ fn replies_with_token(token: Str, folder: Str) -> List<Text> {
     load_standard,
     "OPEN P1 standard 5 3 inside=4,2.4 seed=228",
     sign_for_shortage,
+    "RELABEL P1 4 2.4 slip",
     "RELEASE P1",
     "ASSIGN P1 white 3",
     "REGRADE P1 tinted 3 second look",
@@ -528,6 +529,7 @@ fn replies_with_token(token: Str, folder: Str) -> List<Text> {
     "UNCLOSED",
     "CLOSE P1",
     sign_for_shortage,
+    "RELABEL P1 4 2.4 slip",
     "RELEASE P2",
     "OPEN P2 other 5 3",
     "LOAD other",
@@ -1404,5 +1406,57 @@ test "a signature that was saved with a blank reason outlasts its label's correc
     signature = listed("REPORT P").last()
     expect send("neo", "RELABEL P 2 1 the packet says two") == "OK status=held"
     expect listed("REPORT P").last() == signature
+  })
+}
+
+test "when two supervisors relabel at once during sorting, just one correction is made" {
+  with_machine(() => {
+    names: List<Text> = ["neo", "mpho"]
+    for name in names { log_in(name) }
+    expect send("sorter", "OPEN P1 standard 5 3 inside=4,2.4 seed=228") == "OK seed=228"
+    wait(2s)
+    replies = simulate(only: [], () => {
+      tasks.map_index(2, at => send(names[at], "RELABEL P1 4 2.400{at} slip"))
+    })
+
+    winner = replies.find("OK status=sorting") else panic("one of them should correct it")
+    expect replies[1 - winner].starts_with("ERR label ")
+    wait(20s)
+    expect send("reader", "POLL P1") == stones_of_seed_228
+    report = listed("REPORT P1").map(without_times)
+    expect report[5] == "label stones=4 carats=2.400{winner}"
+    expect report[8..]
+      == ["relabeled by={names[winner]} at=TIME was_stones=5 was_carats=3.0000 reason=slip"]
+  })
+}
+
+test "when a correction races a release, the parcel is either held or leaves as it was" {
+  with_sorted("P1 standard 4 2.4 seed=228", () => {
+    requests: List<(Text, Text)> = [("neo", "RELABEL P1 5 2.4 slip"), ("sorter", "RELEASE P1")]
+    replies =
+      simulate(only: [], () => tasks.map(requests, ((caller, request)) => send(caller, request)))
+
+    report = send("reader", "REPORT P1")
+    if replies[0] == "OK status=held" {
+      expect replies[1].starts_with("ERR locked ") and report.contains(" status=held ")
+    } else {
+      expect replies[0].starts_with("ERR released ") and replies[1] == "OK status=released"
+      expect report.contains("\nlabel stones=4 ") and not report.contains("\nrelabeled ")
+    }
+  })
+}
+
+test "whatever fails, an answered correction stays, and one that's sent again isn't made twice" {
+  set_time_limit(120s)
+  with_review_stone(() => {
+    log_in("mpho")
+    reply = simulate(() => send("mpho", correct_label))
+
+    // A request that got no reply may still be on its way to the disk.
+    wait(10s)
+    expect send("retry", "LOGIN mpho-0123456789abcdef") == "OK supervisor=mpho"
+    retry = send("retry", correct_label)
+    expect retry.starts_with("ERR label ") or (retry == "OK status=reconciled" and reply != retry)
+    expect listed("REPORT GB-001").map(without_times).join("\n") == relabeled_report
   })
 }
