@@ -131,15 +131,17 @@ fn ask_in_time(port: net.Port, request: Str) -> List<Text> {
   reply
 }
 
-// Every stone weighs 0.02 ct, which is where `light` meets the 63 other grades.
+// Every stone weighs 0.02 ct, which is where `light` meets the 63 other grades. The label is
+// mistyped, and has to be corrected.
 fn release_review_parcel(port: net.Port) {
   heavy = List.filled_by(63, at => {
     "{at.zero_pad(32)}:0.02-100:{at * 1_000 / 63}-{(at + 1) * 1_000 / 63}"
   })
 
   expect_reply(port, ["LOAD fine light:0-0.02:0-1000 {heavy.join(" ")}"], "OK grades=64")
-  expect_reply(port, ["OPEN P2 fine {stones} 2000 seed=1"], "OK seed=1")
+  expect_reply(port, ["OPEN P2 fine 1 1 inside={stones},2000 seed=1"], "OK seed=1")
   wait_until_sorted(port, stones)
+  _ = ask_in_time(port, "RELABEL P2 {stones} 2000 {"x".repeat(500)}")
   expect_reply(port, ["RELEASE P2"], "OK status=released")
 }
 
