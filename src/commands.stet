@@ -2,7 +2,7 @@
 import ./account { Closing }
 import ./hand_grading { Correction, Decision }
 import ./hopper { Hopper }
-import ./parcel { SignOff }
+import ./parcel { is_tolerance_for, Relabeling, SignOff }
 import ./protocol { Command }
 import ./rejection { Rejection }
 import ./state { State }
@@ -50,11 +50,47 @@ pub fn run(edit state: State, command: Command, supervisor: Supervisor?, now: Mo
       and (fails or state.has_released(id))
   }
 
+  claim if command is :relabel(id, label, _) {
+    succeeds
+      == (supervisor is not none
+        and not (old state).has_released(id)
+        and old state.machine.parcel is some(was)
+        and was.id == id
+        and was.relabeling is none
+        and was.label != label)
+  }
+
+  // Only RELABEL corrects a label, and that's in the name of the supervisor who sent it.
+  claim if succeeds and command is :relabel(_, label, reason) {
+    supervisor is some(sender)
+      and old state.machine.parcel is some(was)
+      and state.machine.parcel is some(corrected)
+      and corrected.label == label
+      and is_tolerance_for(label.stones, corrected.tolerance)
+      and corrected.relabeling == Relabeling {
+        supervisor: sender.name,
+        was: was.label,
+        earlier_sign_off: was.sign_off,
+        reason,
+        at: now,
+      }
+  } else {
+    state.machine.parcel is none
+      or state.machine.parcel?.relabeling == old state.machine.parcel?.relabeling
+  }
+
+  // A correction never clears trays that differ from it, whatever was signed for before.
+  claim if succeeds and command is :relabel(_, _, _) and state.machine.parcel is some(corrected) {
+    corrected.may_unlock() == (state.machine.hopper.is_empty() and corrected.matches_label())
+  }
+
   // Only SIGN adds a signature, and that's in the name of the supervisor who sent it.
   claim if succeeds and command is :sign(_, difference, reason) {
     supervisor is some(signer)
       and state.machine.parcel?.sign_off
         == SignOff { supervisor: signer.name, difference, reason, at: now }
+  } else if succeeds and command is :relabel(_, _, _) {
+    state.machine.parcel?.sign_off is none
   } else {
     state.machine.parcel is none
       or state.machine.parcel?.sign_off == old state.machine.parcel?.sign_off

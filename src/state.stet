@@ -67,6 +67,7 @@ pub fn State.open(edit self, id: Name, label: Tally, boundaries: Name, take pour
 // A feed is one change, so a crash can't leave a stone between the hopper and its tray.
 pub fn State.feed(edit self) {
   claim @machine.parcel?.sign_off == old @machine.parcel?.sign_off
+  claim @machine.parcel?.relabeling == old @machine.parcel?.relabeling
   claim identical(@hand_grades, old @hand_grades) and identical(@closings, old @closings)
 
   if @machine.is_sorting() and @machine.feed() is some(stone) {
