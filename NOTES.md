@@ -1,13 +1,7 @@
 # Notes
 
 ## Open questions
-- **Should a slip that's noticed after the release go on record somehow?** The request for `RELABEL`
-  says "whenever the slip is noticed", but rule 6 says that a released parcel's record never changes,
-  and a parcel that has left can't be held (rule 1). Those rules win: a `RELABEL` that nothing else
-  refuses gets `ERR released`.
-- **Is a second signature right for a parcel that's relabeled after it was signed for?** The first is
-  no longer for the exact difference (rule 1), and can't be changed (rule 6). So it stays in the report
-  but clears nothing, and a parcel that's still held needs a `SIGN` for its new difference.
+None.
 
 ## Rules that must always hold
 1. A parcel stays locked in until all of it is sorted, and either its count matches exactly and its
