@@ -1,14 +1,19 @@
 import ./hopper { Stone }
-import ./samples { standard }
+import ./samples { split_at, standard }
 import ./units { carat }
 
 type Count = Int where 1 <= it <= 150
 type Average = Int where 200 <= it <= 400_000
 
 // Sorts a parcel to the end, and returns it with its stones' records.
-fn sort(label: Tally, contents: Tally, seed: Int) -> (Parcel, List<StoneRecord>) {
+fn sort(
+  label: Tally,
+  contents: Tally,
+  seed: Int,
+  boundaries: Boundaries = standard(),
+) -> (Parcel, List<StoneRecord>) {
   var machine = Machine(), records = List<StoneRecord>()
-  machine.open("P1", label, standard(), Hopper(contents, seed))
+  machine.open("P1", label, boundaries, Hopper(contents, seed))
   while machine.is_sorting() {
     if machine.feed() is some(record) { records.push(record) }
   }
@@ -57,6 +62,41 @@ test "a parcel is held if a stone is missing, added or swapped, or if it's empty
   (parcel, records) = sort(label, Tally { stones, weight: carats * carat }, seed)
   expect parcel.status() is :held
   expect records.size == stones
+}
+
+// Many of these parcels' stones weigh just 0.02 or 40 ct, which are the machine's limits.
+test "an honest parcel reconciles with a boundary next to most of its stones" {
+  set_time_limit(120s)
+  (boundary, stones, carats) = each(
+    (210, 5_000, 125),
+    (190, 5_000, 125),
+    (190, 700, 14),
+    (215, 500, 10),
+    (399_990, 20_000, 700_000),
+    (400_010, 20_000, 700_000),
+  )
+  label = Tally { stones, weight: carats * carat }
+  expect sort(label, label, each(1..=10), split_at(boundary)).0.status() is :reconciled
+}
+
+test "no such boundary lets out a parcel that's light or heavy" {
+  set_time_limit(120s)
+  (boundary, stones, carats, excess, tolerance) = each(
+    (190, 5_000, 125, -2_500, 1_500),
+    (399_990, 5_000, 175_000, -4_000, 1_500),
+    (210, 100_000, 3_000, 20_000, 6_420),
+  )
+  label = Tally { stones, weight: carats * carat }
+  var parcel = sort(label, Tally { stones, weight: label.weight + excess }, 1, split_at(boundary)).0
+  expect parcel.status() is :held and parcel.tolerance == tolerance
+  expect parcel.release(Moment.epoch()) fails :locked(_)
+}
+
+test "ten of the largest parcels average within 0.15 ct of their true weight" {
+  set_time_limit(120s)
+  (label, boundaries) = (Tally { stones: 100_000, weight: 3_000 * carat }, split_at(each(200, 500)))
+  differences = List.filled_by(10, at => sort(label, label, at + 1, boundaries).0.difference())
+  expect differences.sum(difference => difference.weight).abs() <= 10 * 1_500
 }
 
 test "a parcel that's relabeled after any feed ends as if it had been typed that way" (

@@ -21,6 +21,16 @@ pub fn standard() -> Boundaries {
   }
 }
 
+// Stones are fine below this weight, and otherwise coarse.
+pub fn split_at(boundary: Weight) -> Boundaries {
+  Boundaries("split", [
+    grade("fine", (0, boundary), (0, 1_000)),
+    grade("coarse", (boundary, 1_000_000), (0, 1_000)),
+  ]) catch _ {
+    panic("these boundaries are sound")
+  }
+}
+
 // A measurement in which both readings have the same uncertainty.
 pub fn measured(weight: Weight, color: Color, uncertainty: Size = 5) -> Measurement {
   Measurement {
