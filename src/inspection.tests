@@ -1,6 +1,6 @@
 import random
 import ./hopper { Hopper }
-import ./samples { measured, standard }
+import ./samples { grade, measured, round_stone, split_at, standard }
 import ./units { Tally }
 
 // Inspects a load whose passes give these measurements.
@@ -38,4 +38,47 @@ test "every double that the hopper feeds is caught, and no single stone is taken
       expect is_double(instruments.shadow(load), quick.weight.value) == (load.stones.size == 2)
     }
   }
+}
+
+// Feeds one stone over and over. Its recorded weights have to add up to the truth, but for chance.
+// A parcel may hold nothing but such stones, so no other weight can be relied on to make up for it.
+fn expect_no_lean(boundaries: Boundaries, weight: Weight, feeds: Int) {
+  var rng = random.new(weight), errors = List<Weight>()
+  for _ in 0..feeds {
+    load = Load { stones: [round_stone(weight)], noise_seed: rng.next() }
+    if inspect_load(boundaries, load) is :single(stone) {
+      errors.push(stone.measured.weight.value - weight)
+    }
+  }
+
+  // Chance strays by six standard deviations about twice in a billion tries.
+  expect errors.size > feeds * 9 / 10
+  expect errors.sum().abs() <= 6 * errors.sum(error => error * error).isqrt()
+}
+
+// This reaches well past the last stone that's remeasured, since a lean can hide at that edge too.
+test "a stone's recorded weight leans neither way, however far it is from a boundary" {
+  set_time_limit(120s)
+  weight = each(200, 400_000)
+  for distance in -150..=150 by 3 { expect_no_lean(split_at(weight + distance), weight, 10_000) }
+}
+
+type StoneWeight = Int where 200 <= it <= 400_000
+type Distance = Int where 0 <= it < 100
+type NearTint = Int where 380 <= it <= 420
+
+test "nor does it lean between two boundaries, or where they meet one of color" (
+  weight: StoneWeight,
+  below: Distance,
+  above: Distance,
+  tint: NearTint,
+) {
+  (low, high) = (weight - below, weight + 1 + above)
+  boundaries = Boundaries("corners", [
+    grade("a", (0, low), (0, tint)),
+    grade("b", (low, 1_000_000), (0, tint)),
+    grade("c", (0, high), (tint, 1_000)),
+    grade("d", (high, 1_000_000), (tint, 1_000)),
+  ])
+  expect_no_lean(boundaries, weight, 2_000)
 }

@@ -1,12 +1,6 @@
-import ./hopper { Stone }
+import ./samples { round_stone }
 
 type PanWeight = Int where 200 <= it <= 800_000  // From the lightest stone to two of the heaviest.
-
-fn round_stone(weight: Weight) -> Stone {
-  length =
-    (4_770.0 * (F64(weight) / 10_000.0).cbrt()).to_int() else panic("a stone isn't that long")
-  Stone { weight, color: 400, length }
-}
 
 // One stone of this weight, or two if it's too much for one.
 fn load_of(weight: Weight) -> Load {

@@ -1,8 +1,9 @@
 // Values that the tests of several modules share.
 import ./grading { Band, Boundaries, Grade }
+import ./hopper { Stone }
 import ./units { Color, Measurement, Name, Reading, Weight }
 
-fn grade(name: Name, weights: (Weight, Weight), colors: (Color, Color)) -> Grade {
+pub fn grade(name: Name, weights: (Weight, Weight), colors: (Color, Color)) -> Grade {
   Grade {
     name,
     weight: Band { from: weights.0, to: weights.1 },
@@ -37,4 +38,10 @@ pub fn measured(weight: Weight, color: Color, uncertainty: Size = 5) -> Measurem
     weight: Reading { value: weight, uncertainty },
     color: Reading { value: color, uncertainty },
   }
+}
+
+pub fn round_stone(weight: Weight) -> Stone {
+  length =
+    (4_770.0 * (F64(weight) / 10_000.0).cbrt()).to_int() else panic("a stone isn't that long")
+  Stone { weight, color: 400, length }
 }
