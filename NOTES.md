@@ -24,6 +24,7 @@ None.
 15. Only a named supervisor corrects a label, with a reason, and once at most. The figures as first
     typed stay in the report for good.
 16. Correcting a label moves no stone, and changes no measurement.
+17. The choice of boundaries never makes a parcel weigh light or heavy on average.
 
 ## Other rules
 - The tolerance is 0.01 ct, plus 0.002 ct times the rounded-down square root of the label's count, as
@@ -38,8 +39,8 @@ None.
   under a new name.
 - Carats have up to four decimals, and a number with more is refused, not rounded. A color is a whole
   number, from 0 for colorless.
-- A borderline stone gets one more pass, which is slower to settle and more exact, and which replaces
-  the first.
+- A stone that could be borderline gets one more pass, which is slower to settle and more exact, and
+  which replaces the first. The load cell's rough weight is within 0.002 ct, and is never recorded.
 - Two stones are told from one by a shadow that's too long for their weight. They go back to the
   hopper uncounted, and the next feed takes only one. So does a load on which the balance won't settle.
 - Even a parcel that reconciles stays inside until it's released.

@@ -3,7 +3,7 @@ import random
 import ./grading { Boundaries, surely_belongs }
 import ./hopper { Load, Stone }
 import ./instruments { Pass }
-import ./units { carat, could_be, Measurement, Weight }
+import ./units { carat, could_be, Measurement, Reading, Weight }
 
 // No single stone is this long, as a percentage of a round one of the same weight.
 const double_length_percent = 125
@@ -38,13 +38,22 @@ pub fn inspect_load(boundaries: Boundaries, load: Load) -> Finding {
     any grade in boundaries.grades { surely_belongs(grade, measured) }
   }
 
-  // Only a borderline stone gets one.
-  claim if result is :single(Inspected { was_remeasured: true, .. }) {
-    any instruments.measure(measured_load, pass, _) returned some(first) {
-      measured_load == load
-        and pass is :quick
-        and first.is_in_range()
-        and every grade in boundaries.grades { not surely_belongs(grade, first) }
+  // It gets one exactly when its color, and the weights near its rough one, leave no grade certain.
+  // So the balance's reading has no say.
+  claim if result is :single(Inspected { was_remeasured, .. }) {
+    any instruments.rough_weight(weighed_load, _) returned rough {
+      any instruments.measure(measured_load, pass, _) returned some(first) {
+        near = Measurement {
+          weight: Reading { value: rough.value, uncertainty: 54 },
+          color: first.color,
+        }
+
+        weighed_load == load
+          and measured_load == load
+          and pass is :quick
+          and near.is_in_range()
+          and was_remeasured == every grade in boundaries.grades { not surely_belongs(grade, near) }
+      }
     }
   }
 
@@ -52,20 +61,41 @@ pub fn inspect_load(boundaries: Boundaries, load: Load) -> Finding {
     pairs_are_long(load.stones[0], load.stones[1])
   }
 
-  var rng = random.new(load.noise_seed)
-  inspect(boundaries, instruments.shadow(load), pass => instruments.measure(load, pass, edit rng))
+  var rng = random.new(load.noise_seed), chute_rng = random.stream(load.noise_seed, 1)
+  rough = instruments.rough_weight(load, edit chute_rng)
+  inspect(
+    boundaries,
+    instruments.shadow(load),
+    rough,
+    pass => instruments.measure(load, pass, edit rng),
+  )
 }
 
 // `measure` returns none if the balance doesn't settle.
-fn inspect(boundaries: Boundaries, shadow: Int, measure: fn(Pass) -> Measurement?) -> Finding {
+fn inspect(
+  boundaries: Boundaries,
+  shadow: Int,
+  rough: Reading,
+  measure: fn(Pass) -> Measurement?,
+) -> Finding {
   quick = measure(:quick) else return :misfeed(:unsettled)
   if is_double(shadow, quick.weight.value) { return :misfeed(:double) }
-  if boundaries.grade_of(quick) is not none {
+  if not could_be_borderline(boundaries, rough, quick.color) {
     return :single(Inspected { measured: quick, was_remeasured: false })
   }
 
   careful = measure(:careful) else return :misfeed(:unsettled)
   :single(Inspected { measured: careful, was_remeasured: true })
+}
+
+// Whether any weight that a quick pass might read for this stone could leave no grade certain.
+//
+// The weight that it did read mustn't decide. Near a boundary, that would keep the readings that
+// err away from it and replace those that err toward it, and the parcel's total would drift.
+fn could_be_borderline(boundaries: Boundaries, rough: Reading, color: Reading) -> Bool {
+  // A reading can be off by its uncertainty, and then reaches as far again.
+  uncertainty = rough.uncertainty + 2 * instruments.max_quick_uncertainty
+  boundaries.grade_of(Measurement { weight: Reading { ..rough, uncertainty }, color }) is none
 }
 
 // Two stones cast a longer shadow than one stone of their total weight. A stone's weight goes with

@@ -3,17 +3,32 @@ import ./hopper { Hopper }
 import ./samples { grade, measured, round_stone, split_at, standard }
 import ./units { Tally }
 
-// Inspects a load whose passes give these measurements.
-fn finding(quick: Measurement?, careful: Measurement?, shadow: Int = 4_000) -> Finding {
-  inspect(standard(), shadow, pass => if pass is :quick { quick } else { careful })
+// Inspects a load whose passes give these measurements. The load cell agrees with the quick one,
+// unless `rough` is given.
+fn finding(
+  quick: Measurement?,
+  careful: Measurement?,
+  shadow: Int = 4_000,
+  rough: Weight? = none,
+) -> Finding {
+  reading = Reading { value: rough else quick?.weight.value else carat, uncertainty: 20 }
+  inspect(standard(), shadow, reading, pass => if pass is :quick { quick } else { careful })
 }
 
-test "only a borderline stone is measured again" {
+test "only a stone that could be borderline is measured again" {
   (clear, borderline, careful) =
     (measured(6_000, 100), measured(5_004, 100), measured(5_003, 99, 2))
   expect finding(clear, careful) == :single(Inspected { measured: clear, was_remeasured: false })
   expect finding(borderline, careful)
     == :single(Inspected { measured: careful, was_remeasured: true })
+}
+
+test "the rough weight decides on a second pass, whichever way the quick one errs" {
+  for (weight, was_remeasured) in [(4_945, false), (4_946, true), (5_053, true), (5_054, false)] {
+    quick = measured(weight + each(-5, 0, 5), 100)
+    expect finding(quick, measured(weight, 100, 2), rough: weight) is :single(stone)
+      and stone.was_remeasured == was_remeasured
+  }
 }
 
 test "a load goes back if either pass doesn't settle" {

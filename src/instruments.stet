@@ -1,4 +1,4 @@
-// Plays the balance, the color sensor and the light gate, with their errors.
+// Plays the balance, the color sensor, the light gate and the load cell, with their errors.
 import math { tau }
 import random
 import ./balance { Stillness, swings_about }
@@ -11,6 +11,11 @@ pub table Pass | swings: Int | max_spread: Weight | color_uncertainty: Size {
   careful      | 2           | 6                  | 3
 }
 
+// A quick pass's weight is never less certain than this.
+pub const max_quick_uncertainty = 17
+
+const rough_uncertainty = 20
+
 const samples_per_weighing = 48  // The balance gives up after this many.
 const damping = 0.7              // The part of its swing that the pan keeps from sample to sample.
 
@@ -20,6 +25,15 @@ const draft_chance = 0.02
 
 // The length of the load's shadow at the light gate, in micrometers. Stones slide end to end.
 pub fn shadow(load: Load) -> Int { load.stones.sum(stone => stone.length) }
+
+// A load cell in the chute weighs each load on its way to the pan. It's rougher than the balance,
+// but needn't settle, and its errors have nothing to do with the balance's.
+pub fn rough_weight(load: Load, edit rng: random.Rng) -> Reading {
+  claim could_be(result, load.stones.sum(stone => stone.weight))
+
+  error = rng.between(-rough_uncertainty, rough_uncertainty)
+  Reading { value: load.stones.sum(stone => stone.weight) + error, uncertainty: rough_uncertainty }
+}
 
 // Returns none if the balance doesn't settle.
 pub fn measure(load: Load, pass: Pass, edit rng: random.Rng) -> Measurement? {
