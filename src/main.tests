@@ -1460,3 +1460,34 @@ test "whatever fails, an answered correction stays, and one that's sent again is
     expect listed("REPORT GB-001").map(without_times).join("\n") == relabeled_report
   })
 }
+
+// ## Tokens in reasons
+
+const neo_token = "neo-0123456789abcdef"
+const mpho_token = "mpho-0123456789abcdef"
+
+const token_in_reason = "ERR invalid a reason can't contain a supervisor's token"
+
+test "a reason with a supervisor's token in it is refused, straight after denied" {
+  with_sorted("K standard 5 3 inside=4,2.4 seed=228", () => {
+    report = send("reader", "REPORT K")
+    for request in [
+      "SIGN K -1 -0.5989 one shortLOGIN {neo_token}",
+      "RELABEL K 4 2.4 ask ({mpho_token})",
+      "SIGN nope 0 0 {neo_token}",
+      "RELABEL nope 4 2.4 {neo_token}",
+      "REGRADE nope white 3 {mpho_token}",
+    ] {
+      expect send("neo", request) == token_in_reason
+      expect send("sorter", request) == "ERR denied only a supervisor who has logged in may do that"
+    }
+
+    expect send("reader", "REPORT K") == report
+    expect send("neo", "SIGN K -1 -0.5989 seal 0123456789abcdef0123456789abcdef intact")
+      == "OK status=signed"
+    expect send("neo", "RELEASE K") == "OK status=released"
+    expect send("neo", "ASSIGN K white 3") == "OK pending=0"
+    expect send("neo", "REGRADE K tinted 3 {neo_token}") == token_in_reason
+    expect send("neo", "REGRADE K tinted 3 yellow") == "OK pending=0"
+  })
+}
