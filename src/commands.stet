@@ -6,11 +6,17 @@ import ./parcel { is_tolerance_for, Relabeling, SignOff }
 import ./protocol { Command }
 import ./rejection { Rejection }
 import ./state { State }
-import ./supervisors { Supervisor }
+import ./supervisors { Supervisor, Tokens }
 import ./units { Name }
 
 // Returns the reply.
-pub fn run(edit state: State, command: Command, supervisor: Supervisor?, now: Moment) -> Text {
+pub fn run(
+  edit state: State,
+  command: Command,
+  supervisor: Supervisor?,
+  tokens: Tokens,
+  now: Moment,
+) -> Text {
   // Each command is accepted exactly when it should be, and then does what was asked.
   claim if command is :load(boundaries) {
     succeeds == ((old state).loaded(boundaries.name) is none)
@@ -141,6 +147,24 @@ pub fn run(edit state: State, command: Command, supervisor: Supervisor?, now: Mo
         and state.closing(id) == Closing { supervisor: sender.name, at: now }
     } else {
       state.closing(id) == (old state).closing(id)
+    }
+  }
+
+  // Whatever the command, no reason that it puts on record has a token in it.
+  claim if succeeds and state.machine.parcel?.sign_off is some(signed) {
+    old state.machine.parcel?.sign_off == signed or not tokens.appear_in(signed.reason)
+  }
+
+  claim if succeeds and state.machine.parcel?.relabeling is some(relabeled) {
+    old state.machine.parcel?.relabeling == relabeled or not tokens.appear_in(relabeled.reason)
+  }
+
+  claim if succeeds {
+    every id: Name, number: Int {
+      if state.decided(id, number)?.correction is some(corrected) {
+        (old state).decided(id, number)?.correction == corrected
+          or not tokens.appear_in(corrected.reason)
+      }
     }
   }
 

@@ -5,13 +5,12 @@ import cli
 import net
 import system
 import tasks
-import server/config
 import server/listener
 import server/saved_state
 import server/saved_state_disk
 import ./feeder
 import ./state { database }
-import ./supervisors
+import ./supervisors { Tokens }
 import ./talk
 
 data Options is cli.Cli {
@@ -20,7 +19,7 @@ data Options is cli.Cli {
   pace: Duration = 200ms,  // the pause before each feed
 }
 
-fn serve(address: net.Address, pace: Duration, tokens: config.Tokens) {
+fn serve(address: net.Address, pace: Duration, tokens: Tokens) {
   has_listened = listener.serve(
     address.host,
     address.port,

@@ -1491,3 +1491,45 @@ test "a reason with a supervisor's token in it is refused, straight after denied
     expect send("neo", "REGRADE K tinted 3 yellow") == "OK pending=0"
   })
 }
+
+// These are inside a token. A reason loses tabs and runs of spaces, so it may not have the token
+// as it was typed, but would still give it away.
+const token_middles: List<Text> = token_marks + ["  ", "\t", " \t ", "\u{a0}"]
+
+// These are on either side of one.
+const token_neighbors: List<Text> = ["", "x", "LOGIN ", " x", "(", "é"]
+
+type Middle = Int where 0 <= it < token_middles.size
+type Neighbor = Int where 0 <= it < token_neighbors.size
+
+test "no token goes on record in a reason, however it's spelled and whatever is beside it" (
+  middle: Middle,
+  before: Neighbor,
+  after: Neighbor,
+  as_json: Bool,
+) {
+  token = "secret-half{token_middles[middle]}other-half"
+  supervisors = if as_json or token.has(',') or token.has('"') {
+    "\{\"{neo_token}\":\"neo\",{json.quote(token)}:\"kago\"}"
+  } else {
+    "neo:{neo_token},kago:{token}"
+  }
+
+  with_sorted("K standard 5 3 inside=4,2.4 seed=228", () => {
+    start(["SUPERVISORS={supervisors}"])
+    scenarios.close("neo")
+    log_in("neo")
+    expect send("kago", "LOGIN {token}") == "OK supervisor=kago"
+    for request in ["RELABEL K 6 3.6", "SIGN K -2 -1.1989", "REGRADE K tinted 3"] {
+      if request.starts_with("REGRADE ") { _ = send("neo", "RELEASE K\nASSIGN K white 3") }
+      reason = "{token_neighbors[before]}{token}{token_neighbors[after]}"
+      for caller in ["neo", "kago"] { expect send(caller, "{request} {reason}") == token_in_reason }
+
+      // Part of a token isn't caught.
+      expect send("neo", "{request} {token.trim_prefix("s")}").starts_with("OK ")
+    }
+
+    expect scenarios.count_files_containing("secret-half") == 0
+    expect scenarios.count_files_containing("ecret-half") > 0
+  })
+}

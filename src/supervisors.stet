@@ -11,18 +11,24 @@ import ./units { Name }
 // Only `log_in` can make one. Tokens are fixed at startup, so it's good for a whole connection.
 pub check Supervisor { pub name: Name }
 
+// The supervisors' tokens. The library keeps just their hashes, which can't be searched for in a
+// reason, so `texts` has them too. They're spaced as a reason is, with one space between words.
+pub type Tokens { hashed: config.Tokens, texts: List<Text> }
+
+// Whether any supervisor's whole token is in this reason, even inside a longer word.
+pub fn Tokens.appear_in(self, reason: Str) -> Bool { @texts.any(token => reason.contains(token)) }
+
 // A shorter token could be guessed, or is a name that was put in its token's place.
 const min_token_size = 16
 
 // Without a supervisor, the first parcel that didn't reconcile could never leave.
-pub fn read_tokens() -> config.Tokens {
+pub fn read_tokens() -> Tokens {
   // The library only warns of a short token, and keeps just the hashes, so this reads them first.
-  if settings.secret("SUPERVISORS") is some(setting) {
-    for token in tokens_in(setting.expose()) { check_token(token) }
-  }
+  listed = tokens_in(settings.secret("SUPERVISORS")?.expose() else "")
+  for token in listed { check_token(token) }
 
-  tokens = config.tokens_from_env("SUPERVISORS")
-  names = tokens.names()
+  hashed = config.tokens_from_env("SUPERVISORS")
+  names = hashed.names()
   if names.is_empty() or names.any(name => Name.of(name) is none) {
     fail config.exit_error(
       2,
@@ -30,7 +36,7 @@ pub fn read_tokens() -> config.Tokens {
     )
   }
 
-  tokens
+  Tokens { hashed, texts: listed.map(token => token.words().list().join(" ")) }
 }
 
 // Leaves out what's neither JSON nor a pair, which `config.tokens_from_env` refuses.
@@ -60,7 +66,7 @@ fn check_token(token: Str) {
   }
 }
 
-pub fn log_in(caller: addr.Addr, token: Str, tokens: config.Tokens) -> Supervisor {
+pub fn log_in(caller: addr.Addr, token: Str, tokens: Tokens) -> Supervisor {
   // Nobody logs in without a listed token, or under another name than that token's.
   claim if succeeds {
     any auth.verify_token_text(given, _) returned found {
@@ -74,7 +80,7 @@ pub fn log_in(caller: addr.Addr, token: Str, tokens: config.Tokens) -> Superviso
   // `auth_throttle.verify_token_text` only limits public addresses, and sorters call from private
   // ones.
   source = auth_throttle.from_forwarded(caller).unless_long_token_text(token)
-  match auth_throttle.attempt(source, () => auth.verify_token_text(token, tokens)?.subject) {
+  match auth_throttle.attempt(source, () => auth.verify_token_text(token, tokens.hashed)?.subject) {
     :valid(name) => Supervisor { name: Name.of(name) else panic("names are checked at startup") }
     :invalid => fail Rejection.token
     :try_later => fail Rejection.throttled

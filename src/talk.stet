@@ -3,7 +3,6 @@
 import addr
 import error
 import net
-import server/config
 import server/listener
 import server/rules
 import server/saved_state
@@ -13,7 +12,7 @@ import ./protocol
 import ./queries
 import ./rejection { Rejection }
 import ./state { database }
-import ./supervisors { Supervisor }
+import ./supervisors { Supervisor, Tokens }
 
 // This has room for the longest token that SUPERVISORS can hold. The most grades, with the longest
 // names, need less.
@@ -26,7 +25,7 @@ pub const options: listener.Options = listener.Options {
   files_per_connection: 0,
 }
 
-pub fn handle_connection(edit connection: listener.Connection, tokens: config.Tokens) {
+pub fn handle_connection(edit connection: listener.Connection, tokens: Tokens) {
   caller = connection.address() else addr.Addr.v4(0)  // Callers with no address share one throttle.
   var supervisor: Supervisor? = none
   loop {
@@ -48,12 +47,7 @@ pub fn handle_connection(edit connection: listener.Connection, tokens: config.To
   }
 }
 
-fn respond(
-  line: [u8],
-  caller: addr.Addr,
-  tokens: config.Tokens,
-  edit supervisor: Supervisor?,
-) -> Text {
+fn respond(line: [u8], caller: addr.Addr, tokens: Tokens, edit supervisor: Supervisor?) -> Text {
   // A login's reply has the supervisor's name and nothing else.
   claim if succeeds {
     every supervisors.log_in returned known { result == "OK supervisor={known.name}" }
@@ -70,7 +64,7 @@ fn respond(
     :query(query) => store.read_state(database.state(), state => queries.run(state, query))
     :command(command) => database.change(
       rules.no_caller(),
-      (state, tx) => commands.run(edit state, command, supervisor, tx.now),
+      (state, tx) => commands.run(edit state, command, supervisor, tokens, tx.now),
     )
     :log_in(token) => {
       known = supervisors.log_in(caller, token, tokens)
