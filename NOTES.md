@@ -11,7 +11,8 @@ None.
 4. A stone whose measurement could belong to two grades goes to hand review, and no other does.
 5. Boundaries with a gap or an overlap are never accepted.
 6. What's on record about a stone, a signature or a released parcel never changes.
-7. No reply, log line or saved record gives away a supervisor's token.
+7. No reply, log line or saved record gives away a supervisor's token. No new reason goes on record
+   with one in it.
 8. The server never runs with a token under 16 bytes, and every token that it starts with can log in.
 9. No new signature is recorded without a letter or a digit in its reason.
 10. A blank line changes nothing, not even who is logged in.
@@ -46,6 +47,8 @@ None.
 - Even a parcel that reconciles stays inside until it's released.
 - A difference is recorded once, only for a held parcel, and with a reason of up to 500 bytes. A
   corrected label makes a new difference.
+- A reason is saved with one space between its words, so a token of several words is refused however
+  they're spaced. Only the tokens that the server was started with are looked for.
 - A signature that's already saved stays good, whatever its reason.
 - A request can be up to 16,390 bytes long, which is room for the longest token.
 - The server won't start with a token that's one word and then an HTTP version, as in `… HTTP/1.1`,

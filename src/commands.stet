@@ -2,7 +2,7 @@
 import ./account { Closing }
 import ./hand_grading { Correction, Decision }
 import ./hopper { Hopper }
-import ./parcel { is_tolerance_for, Relabeling, SignOff }
+import ./parcel { is_tolerance_for, NewReason, Relabeling, SignOff }
 import ./protocol { Command }
 import ./rejection { Rejection }
 import ./state { State }
@@ -38,9 +38,10 @@ pub fn run(
       and state.machine.hopper.left == asked.contents
   }
 
-  claim if command is :sign(id, difference, _) {
+  claim if command is :sign(id, difference, reason) {
     succeeds
       == (supervisor is not none
+        and not tokens.appear_in(reason)
         and not (old state).has_released(id)
         and old state.machine.parcel is some(was)
         and was.id == id
@@ -56,9 +57,10 @@ pub fn run(
       and (fails or state.has_released(id))
   }
 
-  claim if command is :relabel(id, label, _) {
+  claim if command is :relabel(id, label, reason) {
     succeeds
       == (supervisor is not none
+        and not tokens.appear_in(reason)
         and not (old state).has_released(id)
         and old state.machine.parcel is some(was)
         and was.id == id
@@ -110,9 +112,10 @@ pub fn run(
       })
   }
 
-  claim if command is :regrade(id, grade, number, _) {
+  claim if command is :regrade(id, grade, number, reason) {
     succeeds
       == (supervisor is not none
+        and not tokens.appear_in(reason)
         and (old state).may_grade(id, number, grade)
         and (old state).decided(id, number) is some(was)
         and was.correction is none
@@ -168,6 +171,9 @@ pub fn run(
     }
   }
 
+  // Only a supervisor is told that a reason has a token in it.
+  claim if fails Rejection.token_in_reason { supervisor is not none }
+
   match command {
     :load(boundaries) => {
       state.load(boundaries)
@@ -179,11 +185,11 @@ pub fn run(
       "OK seed={seed}"
     }
     :relabel(id, label, reason) => {
-      state.relabel(id, supervisor else fail Rejection.denied, label, reason, now)
+      state.relabel(id, author_of(reason, supervisor, tokens), label, reason, now)
       "OK status={state.parcel(id).status().name}"
     }
     :sign(id, difference, reason) => {
-      state.sign(id, supervisor else fail Rejection.denied, difference, reason, now)
+      state.sign(id, author_of(reason, supervisor, tokens), difference, reason, now)
       "OK status=signed"
     }
     :release(id) => {
@@ -195,7 +201,7 @@ pub fn run(
       "OK pending={state.pending_count(id)}"
     }
     :regrade(id, grade, stone, reason) => {
-      state.regrade(id, supervisor else fail Rejection.denied, grade, stone, reason, now)
+      state.regrade(id, author_of(reason, supervisor, tokens), grade, stone, reason, now)
       "OK pending={state.pending_count(id)}"
     }
     :close(id) => {
@@ -203,4 +209,12 @@ pub fn run(
       "OK account=closed"
     }
   }
+}
+
+// Returns the supervisor in whose name a reason may go on record, where any caller can read it. The
+// login is checked first, so that nobody else can use a reason to try out tokens.
+fn author_of(reason: NewReason, supervisor: Supervisor?, tokens: Tokens) -> Supervisor {
+  author = supervisor else fail Rejection.denied
+  if tokens.appear_in(reason) { fail Rejection.token_in_reason }
+  author
 }

@@ -16,6 +16,7 @@ pub type Rejection =
   | token
   | throttled
   | denied
+  | token_in_reason
   | cleared
   | mismatch(difference: Tally)
   | relabeled
@@ -47,6 +48,7 @@ pub fn Rejection.reply(self) -> Text {
     :token => "ERR token that isn't a supervisor's token"
     :throttled => "ERR throttled too many wrong tokens have come from this address"
     :denied => "ERR denied only a supervisor who has logged in may do that"
+    :token_in_reason => "ERR invalid a reason can't contain a supervisor's token"
     :cleared => "ERR cleared the parcel can already be released"
     :mismatch(difference) => "ERR mismatch the difference to record is {amounts(difference)}"
     :relabeled => "ERR label the label has already been corrected"
