@@ -1386,6 +1386,52 @@ test "a signature for the first label doesn't cover a difference from the correc
   })
 }
 
+const end_of_q = """
+  difference stones=0 carats=0.0011 tolerance=0.0140
+  run boundaries=standard remeasured=1 doubles=1 unsettled=0
+  relabeled by=neo at=TIME was_stones=5 was_carats=3.0000 reason=slip
+  was_signed by=neo at=TIME stones=-1 carats=-0.5989 reason=one short
+  released at=TIME
+  """
+
+test "a signature from before a correction doesn't read like a loss" {
+  with_sorted("Q standard 5 3 inside=4,2.4 seed=228", () => {
+    for request in ["SIGN Q -1 -0.5989 one short", "RELABEL Q 4 2.4 slip", "RELEASE Q"] {
+      expect send("neo", request).starts_with("OK ")
+    }
+
+    expect listed("REPORT Q")[6..].map(without_times).join("\n") == end_of_q
+  })
+}
+
+// The records of the last build that had no was_signed line. It did the same to Q, and then let K
+// be signed for with a token in the reason.
+const relabeled_data = embed "../test/relabeled_data/"
+
+test "nor does one that an earlier build released, and its saved reasons stay as they are" {
+  scenarios.run(main, autostart: false, settings: usual_settings, () => {
+    for (name, contents) in relabeled_data { scenarios.write_file("data/{name}", contents) }
+    start([])
+    expect listed("REPORT Q")[6..].map(without_times).join("\n") == end_of_q
+    expect send("sorter", "RELEASE K") == "OK status=released"
+    expect listed("REPORT K")[8].ends_with(" reason=one shortLOGIN {neo_token}")
+  })
+}
+
+test "a parcel that's held again after a correction has no signed line until it's signed for" {
+  with_sorted("R standard 5 3 inside=4,2.4 seed=228", () => {
+    expect send("neo", "SIGN R -1 -0.5989 one short") == "OK status=signed"
+    expect send("neo", "RELABEL R 6 3.6 six") == "OK status=held"
+    expect not listed("REPORT R").any(line => line.starts_with("signed"))
+    expect send("neo", "SIGN R -2 -1.1989 two short") == "OK status=signed"
+    expect listed("REPORT R")[8..].map(without_times).join("\n") == """
+      relabeled by=neo at=TIME was_stones=5 was_carats=3.0000 reason=six
+      was_signed by=neo at=TIME stones=-1 carats=-0.5989 reason=one short
+      signed by=neo at=TIME stones=-2 carats=-1.1989 reason=two short
+      """
+  })
+}
+
 // The records of the last build that couldn't correct a label, which opened GB-001 and held it.
 const held_data = embed "../test/held_data/"
 

@@ -1,0 +1,2 @@
+
+3637351109 10224 27 2 5286
