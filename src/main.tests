@@ -1432,6 +1432,41 @@ test "a parcel that's held again after a correction has no signed line until it'
   })
 }
 
+// The first of these matches the trays, and the others don't.
+const labels: List<Text> = ["4 2.4", "5 3", "6 3.6", "4 2.5"]
+
+type Label = Int where 0 <= it < labels.size
+type Step = sign | relabel(Label) | release
+type Steps = List<Step> where it.size <= 6
+
+test "a report keeps every signature, and has a signed line just for the difference that it shows" (
+  typed: Label,
+  steps: Steps,
+) {
+  with_sorted("P standard {labels[typed]} inside=4,2.4 seed=228", () => {
+    var accepted = List<Text>(), report = listed("REPORT P")
+    for at, step in steps {
+      (stones, carats) = (field(report[6], "stones"), field(report[6], "carats"))
+      reply = send("neo", match step {
+        :sign => "SIGN P {stones} {carats} step {at}"
+        :relabel(label) => "RELABEL P {labels[label]} slip"
+        :release => "RELEASE P"
+      })
+
+      if reply == "OK status=signed" {
+        accepted.push("by=neo at=TIME stones={stones} carats={carats} reason=step {at}")
+      }
+
+      report = listed("REPORT P").map(without_times)
+      shown = "stones={field(report[6], "stones")} carats={field(report[6], "carats")}"
+      expect report.count(line => line.starts_with("signed ")) <= 1
+      expect report.filter(line => line.cut(' ').0 is "signed" | "was_signed") == accepted.map(
+        signature => "{if signature.contains(" {shown} ") { "signed" } else { "was_signed" }} {signature}"
+      )
+    }
+  })
+}
+
 // The records of the last build that couldn't correct a label, which opened GB-001 and held it.
 const held_data = embed "../test/held_data/"
 
