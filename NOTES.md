@@ -26,6 +26,8 @@ None.
     typed stay in the report for good.
 16. Correcting a label moves no stone, and changes no measurement.
 17. The choice of boundaries never makes a parcel weigh light or heavy on average.
+18. A report has at most one `signed` line, and that's for the difference that the report shows. No
+    signature ever drops out of it.
 
 ## Other rules
 - The tolerance is 0.01 ct, plus 0.002 ct times the rounded-down square root of the label's count, as

@@ -1352,10 +1352,10 @@ test "a parcel that was signed for by mistake can reconcile, and its signature s
     expect send("neo", "RELEASE P1") == "OK status=released"
 
     report = listed("REPORT P1")
-    expect report[9] == signature
+    expect report[9] == "was_{signature}"
     expect report[8..].map(without_times).join("\n") == """
       relabeled by=neo at=TIME was_stones=5 was_carats=3.0000 reason=nothing was lost
-      signed by=neo at=TIME stones=-1 carats=-0.5989 reason=one stone short, seal was intact
+      was_signed by=neo at=TIME stones=-1 carats=-0.5989 reason=one stone short, seal was intact
       released at=TIME
       """
   })
@@ -1376,10 +1376,10 @@ test "a signature for the first label doesn't cover a difference from the correc
     start([])
     scenarios.close("reader")
     report = listed("REPORT P1")
-    expect report[9] == signature
+    expect report[9] == "was_{signature}"
     expect report[8..].map(without_times).join("\n") == """
       relabeled by=neo at=TIME was_stones=5 was_carats=3.0000 reason=the packet says six
-      signed by=neo at=TIME stones=-1 carats=-0.5989 reason=one stone short, seal was intact
+      was_signed by=neo at=TIME stones=-1 carats=-0.5989 reason=one stone short, seal was intact
       signed by=mpho at=TIME stones=-2 carats=-1.1989 reason=two short
       released at=TIME
       """
@@ -1484,9 +1484,9 @@ test "a signature that was saved with a blank reason outlasts its label's correc
     for (name, contents) in old_data { scenarios.write_file("data/{name}", contents) }
     start([])
     log_in("neo")
-    signature = listed("REPORT P").last()
+    signature = listed("REPORT P")[6]
     expect send("neo", "RELABEL P 2 1 the packet says two") == "OK status=held"
-    expect listed("REPORT P").last() == signature
+    expect listed("REPORT P").last() == "was_{signature}"
   })
 }
 

@@ -96,17 +96,17 @@ fn reconciliation(parcel: Parcel) -> List<Text> {
       "relabeled by={supervisor} at={at} was_stones={was.stones} was_carats={carats(was.weight)}"
         + " reason={reason}"
     )
-    if earlier_sign_off is some(signed) { lines.push(signature_line(signed)) }
+    if earlier_sign_off is some(signed) { lines.push("was_signed {signature(signed)}") }
   }
 
-  if parcel.sign_off is some(signed) { lines.push(signature_line(signed)) }
+  if parcel.sign_off is some(signed) { lines.push("signed {signature(signed)}") }
   if parcel.released_at is some(at) { lines.push("released at={at}") }
   lines
 }
 
-fn signature_line(signed: SignOff) -> Text {
+fn signature(signed: SignOff) -> Text {
   SignOff { supervisor, difference, reason, at } = signed
-  "signed by={supervisor} at={at} {amounts(difference)} reason={reason}"
+  "by={supervisor} at={at} {amounts(difference)} reason={reason}"
 }
 
 fn account_lines(parcel: Parcel, account: Account) -> List<Text> {
