@@ -379,6 +379,14 @@ test "any blank line gets one reply, and leaves the connection as it was" (blank
   })
 }
 
+test "pausing in the middle of a line doesn't log a supervisor out" {
+  with_server(() => {
+    log_in("neo")
+    expect not write_bytes("neo", "CLOSE no", 45s).is_closed()
+    expect send("neo", "pe") == "ERR missing nothing is on record as nope"
+  })
+}
+
 // The records of an earlier build, which let P be signed for with just a no-break space. The space
 // that the store had set aside is left out.
 const old_data = embed "../test/old_data/"
