@@ -387,6 +387,26 @@ test "pausing in the middle of a line doesn't log a supervisor out" {
   })
 }
 
+// No sum of these is within a second of ten minutes.
+const pauses: List<Duration> = [0s, 45s, 298s, 595s, 605s]
+
+// A line is sent in three parts, and the first two would be accepted as a request.
+test "a caller has ten minutes to begin a line and ten to finish it, or it isn't carried out" {
+  (before, first, second) = (each(pauses), each(pauses), each(pauses))
+  with_empty_parcel(() => {
+    var is_open = true
+    for (pause, part) in [(before, "S"), (first, "IGN P -1 -1 seal broken"), (second, "\n")] {
+      wait(pause)
+      is_open = is_open and not write_bytes("neo", part, 100ms).is_closed()
+    }
+
+    is_in_time = before < 10m and first + second < 10m
+    expect is_open == is_in_time
+    expect send("reader", "STATUS")
+      == "OK status={if is_in_time { "signed" } else { "held" }} parcel=P sorted=0"
+  })
+}
+
 // The records of an earlier build, which let P be signed for with just a no-break space. The space
 // that the store had set aside is left out.
 const old_data = embed "../test/old_data/"
