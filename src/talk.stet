@@ -20,7 +20,7 @@ const max_line_size = "LOGIN ".size + 16_384
 
 pub const options: listener.Options = listener.Options {
   idle_timeout: 10m,
-  request_read_timeout: 30s,
+  request_read_timeout: 10m,  // Some clients send each key as it's typed.
   shutdown_timeout: 4s,
   files_per_connection: 0,
 }
