@@ -1603,7 +1603,7 @@ test "a reason with a supervisor's token in it is refused, straight after denied
 
 // These are inside a token. A reason loses tabs and runs of spaces, so it may not have the token
 // as it was typed, but would still give it away.
-const token_middles: List<Text> = token_marks + ["  ", "\t", " \t ", "\u{a0}"]
+const token_middles: List<Text> = token_marks + ["  ", "\u{a0}"]
 
 // These are on either side of one.
 const token_neighbors: List<Text> = ["", "x", "LOGIN ", " x", "(", "é"]
@@ -1633,6 +1633,7 @@ test "no token goes on record in a reason, however it's spelled and whatever is 
       if request.starts_with("REGRADE ") { _ = send("neo", "RELEASE K\nASSIGN K white 3") }
       reason = "{token_neighbors[before]}{token}{token_neighbors[after]}"
       for caller in ["neo", "kago"] { expect send(caller, "{request} {reason}") == token_in_reason }
+      expect send("neo", "{request} {reason.replace(" ", " \t")}") == token_in_reason
 
       // Part of a token isn't caught.
       expect send("neo", "{request} {token.trim_prefix("s")}").starts_with("OK ")
