@@ -1,25 +1,19 @@
 // These tests run the real main on a simulated network, disk and clock.
 import json
 import tasks
-import time
 import server/scenarios {
   checkpoint, kill, power_loss, send_sigterm, set_disk_fault, start, wait, write_bytes,
+}
+import ./scenes/client {
+  expect_refusals, field, listed, log_in, mpho_token, neo_token, send, sort, without_times,
 }
 
 with scenarios
 
-const usual_settings: List<Str> = [
-  "--listen", "127.0.0.1:8090", "--pace", "1s",
-  "SUPERVISORS=neo:neo-0123456789abcdef,mpho:mpho-0123456789abcdef",
-]
+const both_supervisors = "SUPERVISORS=neo:{neo_token},mpho:{mpho_token}"
+const usual_settings: List<Str> = ["--listen", "127.0.0.1:8090", "--pace", "1s", both_supervisors]
 
 fn with_server(scenario: fn()) { scenarios.run(main, settings: usual_settings, scenario) }
-
-// Sends a request on the named connection, which stays open. Returns the reply, which is empty if
-// there wasn't one.
-fn send(connection: Str, request: Str) -> Text {
-  write_bytes(connection, "{request}\n", 10s).bytes().utf8_lossy().trim_end()
-}
 
 const load_standard = "LOAD standard small:0-0.5:0-1000 white:0.5-100:0-400 tinted:0.5-100:400-1000"
 
@@ -140,20 +134,6 @@ fn with_large_parcel(scenario: fn()) {
   })
 }
 
-// Returns the lines of a reply that follow its heading, which has to give their number.
-fn listed(request: Str) -> List<Text> {
-  reply = send("reader", request)
-  lines = reply.lines()
-  count = "OK lines={lines.size - 1}"
-  expect if request.starts_with("UNCLOSED") {
-    lines[0] == count
-  } else {
-    lines[0].starts_with("{count} ")
-  }
-
-  lines[1..].map(line => "{line}")
-}
-
 test "a poll stops at 500 stones, and never runs into another parcel's" {
   with_large_parcel(() => {
     // Each is the number to start after, the first stone that's listed, and how many there are.
@@ -170,11 +150,6 @@ test "a poll stops at 500 stones, and never runs into another parcel's" {
       expect numbers == List.filled_by(count, at => first + at)
     }
   })
-}
-
-fn field(line: Str, name: Str) -> Text {
-  rest = line.cut_text(" {name}=").1 else panic("there's no {name} in {line}")
-  rest.cut(' ').0
 }
 
 // Returns the two ends of a reading such as 0.6014+-0.0005, in units of its last digit.
@@ -294,10 +269,6 @@ fn with_held_parcel(scenario: fn()) {
   })
 }
 
-fn log_in(name: Str) {
-  expect send(name, "LOGIN {name}-0123456789abcdef") == "OK supervisor={name}"
-}
-
 const sign_for_shortage = "SIGN P1 -1 -0.5989 one stone short, seal was intact"
 
 test "a supervisor who records the exact difference lets the parcel out" {
@@ -412,7 +383,7 @@ test "a caller has ten minutes to begin a line and ten to finish it, or it isn't
 const old_data = embed "../test/old_data/"
 
 test "a signature that was saved with a blank reason still reads, and lets its parcel out" {
-  settings: List<Str> = ["--listen", "127.0.0.1:8090", "SUPERVISORS=neo:neo-0123456789abcdef"]
+  settings: List<Str> = ["--listen", "127.0.0.1:8090", "SUPERVISORS=neo:{neo_token}"]
   scenarios.run(main, autostart: false, settings: settings, () => {
     for (name, contents) in old_data { scenarios.write_file("data/{name}", contents) }
     start([])
@@ -777,12 +748,6 @@ fn with_released_parcel(scenario: fn()) {
   })
 }
 
-// Opens a parcel, and waits until it's sorted.
-fn sort(opening: Str) {
-  expect send("neo", "OPEN {opening}").starts_with("OK seed=")
-  while send("neo", "STATUS").starts_with("OK status=sorting ") { wait(1s) }
-}
-
 const stone_3 = "stone 3 tray=review carats=0.6014+-0.0005 color=397+-3 passes=2"
 
 // Stone 3 just reaches e, c and b, and just misses d and a.
@@ -845,28 +810,6 @@ fn grade_edge_parcel() {
 
 test "the ends of a stone's uncertainty count toward its possible grades" {
   with_released_parcel(grade_edge_parcel)
-}
-
-// Each is a request, and the word that it's refused with.
-fn expect_refusals(caller: Str, refusals: [(Str, Str)]) {
-  for (request, word) in refusals {
-    reply = write_bytes(caller, "{request}\n", 10s)
-    expect reply.bytes().utf8_lossy().starts_with("ERR {word} ") and not reply.is_closed()
-  }
-}
-
-// Puts TIME in place of each time, which has to be in the report's form.
-fn without_times(line: Str) -> Text {
-  line.split(' ')
-    .map(word => {
-      if word.cut('=') is ("at" | "was_at", some(stamp)) {
-        expect time.parse(stamp) is some(moment) and "{moment}" == stamp
-        word.replace(stamp, "TIME")
-      } else {
-        "{word}"
-      }
-    })
-    .join(" ")
 }
 
 test "nothing is graded by hand until its parcel is released" {
@@ -1157,7 +1100,7 @@ test "whatever fails, an answered decision stays, and one that's sent again isn'
     // A request that got no reply may still be on its way to the disk.
     wait(10s)
     expect listed("REVIEW M").count(line => line.contains(" grade=")) is 0 | 4
-    expect send("retry", "LOGIN neo-0123456789abcdef") == "OK supervisor=neo"
+    expect send("retry", "LOGIN {neo_token}") == "OK supervisor=neo"
     for at, request in requests {
       retry = send("retry", request)
       expect retry.starts_with("ERR graded ")
@@ -1563,7 +1506,7 @@ test "whatever fails, an answered correction stays, and one that's sent again is
 
     // A request that got no reply may still be on its way to the disk.
     wait(10s)
-    expect send("retry", "LOGIN mpho-0123456789abcdef") == "OK supervisor=mpho"
+    expect send("retry", "LOGIN {mpho_token}") == "OK supervisor=mpho"
     retry = send("retry", correct_label)
     expect retry.starts_with("ERR label ") or (retry == "OK status=reconciled" and reply != retry)
     expect listed("REPORT GB-001").map(without_times).join("\n") == relabeled_report
@@ -1571,9 +1514,6 @@ test "whatever fails, an answered correction stays, and one that's sent again is
 }
 
 // ## Tokens in reasons
-
-const neo_token = "neo-0123456789abcdef"
-const mpho_token = "mpho-0123456789abcdef"
 
 const token_in_reason = "ERR invalid a reason can't contain a supervisor's token"
 
