@@ -7,15 +7,17 @@ import server/scenarios {
 import ./scenes/client {
   expect_refusals, field, listed, log_in, mpho_token, neo_token, send, sort, without_times,
 }
+import ./scenes/setups {
+  load_standard, one_short, sign_for_shortage, stones_of_seed_228, with_empty_parcel,
+  with_held_parcel, with_large_parcel, with_machine, with_released_parcel, with_sorted,
+}
 
 with scenarios
 
 const both_supervisors = "SUPERVISORS=neo:{neo_token},mpho:{mpho_token}"
 const usual_settings: List<Str> = ["--listen", "127.0.0.1:8090", "--pace", "1s", both_supervisors]
 
-fn with_server(scenario: fn()) { scenarios.run(main, settings: usual_settings, scenario) }
-
-const load_standard = "LOAD standard small:0-0.5:0-1000 white:0.5-100:0-400 tinted:0.5-100:400-1000"
+pub fn with_server(scenario: fn()) { scenarios.run(main, settings: usual_settings, scenario) }
 
 test "boundaries survive a power failure, and can't be replaced" {
   with_server(() => {
@@ -48,14 +50,6 @@ test "a line that's too long is refused" {
   })
 }
 
-// Starts the server with the standard boundaries loaded.
-fn with_machine(scenario: fn()) {
-  with_server(() => {
-    expect send("setup", load_standard) == "OK grades=3"
-    scenario()
-  })
-}
-
 test "an opened parcel is sorted at the machine's pace" {
   with_machine(() => {
     expect send("sorter", "STATUS") == "OK status=empty"
@@ -68,15 +62,6 @@ test "an opened parcel is sorted at the machine's pace" {
     expect send("sorter", "OPEN P2 standard 5 3") == "ERR busy P1 is in the machine"
   })
 }
-
-// This seed has a double feed, and a stone that's still borderline on its second pass.
-const stones_of_seed_228 = """
-  OK lines=4 status=reconciled parcel=P1 sorted=4
-  stone 1 tray=tinted carats=0.7851+-0.0010 color=740+-10 passes=1
-  stone 2 tray=tinted carats=0.5880+-0.0010 color=463+-10 passes=1
-  stone 3 tray=review carats=0.6014+-0.0005 color=397+-3 passes=2
-  stone 4 tray=small carats=0.4266+-0.0014 color=900+-10 passes=1
-  """
 
 const report_of_seed_228 = """
   OK lines=8 status=reconciled parcel=P1 sorted=4
@@ -114,23 +99,6 @@ test "a stone isn't remeasured for being near the end of the color scale" {
     stone = send("sorter", "POLL P1")
     expect stone.contains(" tray=tinted ") and stone.ends_with(" passes=1")
     expect send("sorter", "REPORT P1").contains(" remeasured=0 ")
-  })
-}
-
-// Starts the server with 501 sorted stones in P1. The parcels on either side of it in the records
-// have been released.
-fn with_large_parcel(scenario: fn()) {
-  with_machine(() => {
-    start(["--listen", "127.0.0.1:8090", "--pace", "0s"])
-    for id in ["P0", "P10"] {
-      expect send("loader", "OPEN {id} standard 2 1 seed=1") == "OK seed=1"
-      wait(1s)
-      expect send("loader", "RELEASE {id}") == "OK status=released"
-    }
-
-    expect send("loader", "OPEN P1 standard 501 300 seed=1") == "OK seed=1"
-    wait(20s)
-    scenario()
   })
 }
 
@@ -250,7 +218,7 @@ test "a parcel is released once it reconciles, and its records stay as they were
 
 test "a parcel that's short stays locked in, even after a restart" {
   with_machine(() => {
-    expect send("before", "OPEN P1 standard 5 3 inside=4,2.4 seed=228") == "OK seed=228"
+    expect send("before", "OPEN P1 {one_short}") == "OK seed=228"
     wait(20s)
     power_loss()
     start([])
@@ -260,31 +228,19 @@ test "a parcel that's short stays locked in, even after a restart" {
   })
 }
 
-// Starts the server with a sorted parcel that's one stone short.
-fn with_held_parcel(scenario: fn()) {
-  with_machine(() => {
-    expect send("setup", "OPEN P1 standard 5 3 inside=4,2.4 seed=228") == "OK seed=228"
-    wait(10s)
-    scenario()
-  })
-}
-
-const sign_for_shortage = "SIGN P1 -1 -0.5989 one stone short, seal was intact"
-
 test "a supervisor who records the exact difference lets the parcel out" {
   with_held_parcel(() => {
-    log_in("neo")
-    expect send("neo", "SIGN P1 -1 -0.6 roughly")
+    expect send("neo", "SIGN GB-001 -1 -0.6 roughly")
       == "ERR mismatch the difference to record is stones=-1 carats=-0.5989"
     expect send("neo", "SIGN P2 -1 -0.5989 wrong parcel").starts_with("ERR missing ")
-    expect send("sorter", "RELEASE P1").starts_with("ERR locked ")
+    expect send("sorter", "RELEASE GB-001").starts_with("ERR locked ")
 
     expect send("neo", sign_for_shortage) == "OK status=signed"
     expect send("sorter", "OPEN P2 standard 5 3").starts_with("ERR busy ")
-    expect send("sorter", "RELEASE P1") == "OK status=released"
+    expect send("sorter", "RELEASE GB-001") == "OK status=released"
     expect send("neo", sign_for_shortage).starts_with("ERR released ")
 
-    report = send("sorter", "REPORT P1")
+    report = send("sorter", "REPORT GB-001")
     expect report.contains("\nsigned by=neo at=")
     expect report.contains(" stones=-1 carats=-0.5989 reason=one stone short, seal was intact\n")
   })
@@ -292,23 +248,11 @@ test "a supervisor who records the exact difference lets the parcel out" {
 
 test "a supervisor whose reason isn't in UTF-8 is told so, and can try again" {
   with_held_parcel(() => {
-    log_in("neo")
     e_acute_in_latin_1: [u8] = [0xe9]
-    request = concat(["SIGN P1 -1 -0.5989 counted again with Ren", e_acute_in_latin_1, "\n"])
+    request = concat(["SIGN GB-001 -1 -0.5989 counted again with Ren", e_acute_in_latin_1, "\n"])
     expect write_bytes("neo", request, 1s).bytes().utf8_lossy()
       == "ERR invalid a request has to be in UTF-8\n"
-    expect send("neo", "SIGN P1 -1 -0.5989 counted again with René") == "OK status=signed"
-  })
-}
-
-// Starts the server with neo logged in, and with P held because it was empty.
-fn with_empty_parcel(scenario: fn()) {
-  with_server(() => {
-    log_in("neo")
-    expect send("neo", "LOAD b all:0-100:0-1000") == "OK grades=1"
-    expect send("neo", "OPEN P b 1 1 inside=0,0").starts_with("OK seed=")
-    expect send("neo", "STATUS") == "OK status=held parcel=P sorted=0"
-    scenario()
+    expect send("neo", "SIGN GB-001 -1 -0.5989 counted again with René") == "OK status=signed"
   })
 }
 
@@ -407,13 +351,12 @@ test "a signature that was saved with a blank reason still reads, and lets its p
 
 test "nobody else can record a difference, even while a supervisor is logged in" {
   with_held_parcel(() => {
-    log_in("neo")
     expect send("sorter", sign_for_shortage).starts_with("ERR denied ")
 
     reply = write_bytes("guesser", "LOGIN neo\n{sign_for_shortage}\n", 1s)
     expect reply.bytes() == "ERR token that isn't a supervisor's token\n"
     expect reply.is_closed()
-    expect send("sorter", "STATUS") == "OK status=held parcel=P1 sorted=4"
+    expect send("sorter", "STATUS") == "OK status=held parcel=GB-001 sorted=4"
   })
 }
 
@@ -422,7 +365,7 @@ test "a supervisor whose token is a phrase can let a held parcel out" {
     start(["SUPERVISORS=kago:correct horse battery staple"])
     expect send("kago", "LOGIN correct horse battery staple") == "OK supervisor=kago"
     expect send("kago", sign_for_shortage) == "OK status=signed"
-    expect send("kago", "RELEASE P1") == "OK status=released"
+    expect send("kago", "RELEASE GB-001") == "OK status=released"
   })
 }
 
@@ -485,6 +428,7 @@ test "wrong tokens end in a throttle, which lets one more through every two seco
     reply = write_bytes("guesser", "LOGIN 4821\n{sign_for_shortage}\n", 1s)
     expect reply.bytes() == "{throttled}\n"
     expect reply.is_closed()
+    scenarios.close("neo")
     log_in("neo")
 
     // Spaces around a guess don't make it a long token.
@@ -494,7 +438,7 @@ test "wrong tokens end in a throttle, which lets one more through every two seco
     log_in("mpho")
     expect send("guesser", "LOGIN 40").starts_with("ERR token ")
     expect send("guesser", "LOGIN 41") == throttled
-    expect send("sorter", "STATUS") == "OK status=held parcel=P1 sorted=4"
+    expect send("sorter", "STATUS") == "OK status=held parcel=GB-001 sorted=4"
   })
 }
 
@@ -510,25 +454,25 @@ fn replies_with_token(token: Str, folder: Str) -> List<Text> {
     token,
     "LOGIN {token}",
     load_standard,
-    "OPEN P1 standard 5 3 inside=4,2.4 seed=228",
+    "OPEN GB-001 {one_short}",
     sign_for_shortage,
-    "RELABEL P1 4 2.4 slip",
-    "RELEASE P1",
-    "ASSIGN P1 white 3",
-    "REGRADE P1 tinted 3 second look",
-    "CLOSE P1",
+    "RELABEL GB-001 4 2.4 slip",
+    "RELEASE GB-001",
+    "ASSIGN GB-001 white 3",
+    "REGRADE GB-001 tinted 3 second look",
+    "CLOSE GB-001",
   ]
   probes: List<Text> = [
     "STATUS",
     "GRADES standard",
-    "POLL P1",
-    "REPORT P1",
-    "REVIEW P1",
-    "ACCOUNT P1",
+    "POLL GB-001",
+    "REPORT GB-001",
+    "REVIEW GB-001",
+    "ACCOUNT GB-001",
     "UNCLOSED",
-    "CLOSE P1",
+    "CLOSE GB-001",
     sign_for_shortage,
-    "RELABEL P1 4 2.4 slip",
+    "RELABEL GB-001 4 2.4 slip",
     "RELEASE P2",
     "OPEN P2 other 5 3",
     "LOAD other",
@@ -565,7 +509,6 @@ test "no reply depends on a supervisor's token, and it's neither logged nor save
 
 test "a login ends with its connection" {
   with_held_parcel(() => {
-    log_in("neo")
     scenarios.close("neo")
     expect send("neo", sign_for_shortage).starts_with("ERR denied ")
   })
@@ -573,31 +516,30 @@ test "a login ends with its connection" {
 
 test "when two supervisors sign and release at once, each is done once" {
   with_held_parcel(() => {
+    log_in("mpho")
     names: List<Text> = ["neo", "mpho"]
-    for name in names { log_in(name) }
     replies = simulate(only: [], () => {
-      tasks.map(names, name => (send(name, sign_for_shortage), send(name, "RELEASE P1")))
+      tasks.map(names, name => (send(name, sign_for_shortage), send(name, "RELEASE GB-001")))
     })
 
     expect replies.count(reply => reply.0.starts_with("OK ")) == 1
     expect replies.count(reply => reply.1.starts_with("OK ")) == 1
     signer = if replies[0].0.starts_with("OK ") { names[0] } else { names[1] }
-    expect send("sorter", "REPORT P1").contains("\nsigned by={signer} ")
+    expect send("sorter", "REPORT GB-001").contains("\nsigned by={signer} ")
   })
 }
 
 test "a release whose caller has gone takes effect, and shows only once it's on disk" {
   with_held_parcel(() => {
-    log_in("neo")
     expect send("neo", sign_for_shortage) == "OK status=signed"
     set_disk_fault(:slow(2s))
-    expect write_bytes("sorter", "RELEASE P1\n", 200ms).bytes().is_empty()
+    expect write_bytes("sorter", "RELEASE GB-001\n", 200ms).bytes().is_empty()
     scenarios.close("sorter")
-    expect send("reader", "STATUS") == "OK status=signed parcel=P1 sorted=4"
+    expect send("reader", "STATUS") == "OK status=signed parcel=GB-001 sorted=4"
 
     wait(10s)
     expect send("reader", "STATUS") == "OK status=empty"
-    expect send("reader", "REPORT P1").starts_with("OK lines=10 status=released ")
+    expect send("reader", "REPORT GB-001").starts_with("OK lines=10 status=released ")
   })
 }
 
@@ -709,11 +651,10 @@ test "whatever fails during sorting, each stone is counted once" {
 test "whatever fails, a short parcel never leaves without its signature" {
   set_time_limit(120s)
   with_held_parcel(() => {
-    log_in("neo")
     (signed, released) =
-      simulate(() => (send("neo", sign_for_shortage), send("sorter", "RELEASE P1")))
+      simulate(() => (send("neo", sign_for_shortage), send("sorter", "RELEASE GB-001")))
 
-    report = send("reader", "REPORT P1")
+    report = send("reader", "REPORT GB-001")
     (has_signature, has_left) =
       (report.contains("\nsigned by=neo "), report.contains("\nreleased at="))
     expect has_signature or not (has_left or signed == "OK status=signed")
@@ -721,32 +662,13 @@ test "whatever fails, a short parcel never leaves without its signature" {
 
     // A release that got no reply may still be on its way to the disk, and land between two reads.
     wait(10s)
-    has_left_by_now = send("reader", "REPORT P1").contains("\nreleased at=")
+    has_left_by_now = send("reader", "REPORT GB-001").contains("\nreleased at=")
     expect has_left_by_now == (send("reader", "STATUS") == "OK status=empty")
     expect has_left_by_now == has_left or (has_left_by_now and has_signature)
   })
 }
 
 // ## Hand grading
-
-// Starts the server with neo logged in, and with GB-001 held. Its stone 3 is in review.
-fn with_review_stone(scenario: fn()) {
-  with_machine(() => {
-    start(["--listen", "127.0.0.1:8090", "--pace", "0s"])
-    log_in("neo")
-    sort("GB-001 standard 5 3 inside=4,2.4 seed=228")
-    scenario()
-  })
-}
-
-// The same, once GB-001 has been signed for and released.
-fn with_released_parcel(scenario: fn()) {
-  with_review_stone(() => {
-    expect send("neo", "SIGN GB-001 -1 -0.5989 one short") == "OK status=signed"
-    expect send("neo", "RELEASE GB-001") == "OK status=released"
-    scenario()
-  })
-}
 
 const stone_3 = "stone 3 tray=review carats=0.6014+-0.0005 color=397+-3 passes=2"
 
@@ -758,7 +680,7 @@ const load_edge = "LOAD edge e:0.6019-100:0-1000 d:0-0.6019:401-1000 c:0-0.6019:
 const load_fine = "LOAD fine light:0-0.02:0-1000 heavy:0.02-100:0-1000"
 
 test "a parcel's review stones are listed with their possible grades, even while it's inside" {
-  with_review_stone(() => {
+  with_held_parcel(() => {
     expect send("sorter", "REVIEW GB-001") == """
       OK lines=1 status=held parcel=GB-001 sorted=4
       {stone_3} could=white,tinted
@@ -813,7 +735,7 @@ test "the ends of a stone's uncertainty count toward its possible grades" {
 }
 
 test "nothing is graded by hand until its parcel is released" {
-  with_review_stone(() => {
+  with_held_parcel(() => {
     too_early: List<(Str, Str)> = [
       ("ASSIGN GB-001 white 3", "inside"),
       ("ASSIGN GB-001 nope 9", "inside"),
@@ -821,7 +743,7 @@ test "nothing is graded by hand until its parcel is released" {
       ("CLOSE GB-001", "inside"),
     ]
     expect_refusals("neo", too_early)
-    expect send("neo", "SIGN GB-001 -1 -0.5989 one short") == "OK status=signed"
+    expect send("neo", sign_for_shortage) == "OK status=signed"
     expect_refusals("neo", too_early)
     expect send("sorter", "UNCLOSED") == "OK lines=0"
     expect send("neo", "RELEASE GB-001") == "OK status=released"
@@ -838,7 +760,7 @@ const ungraded_account = """
   """
 
 test "a parcel has an account while it's still inside" {
-  with_review_stone(() => {
+  with_held_parcel(() => {
     expect send("sorter", "ACCOUNT GB-001")
       == "OK lines=5 status=held parcel=GB-001 sorted=4\n{ungraded_account}"
     expect_refusals("sorter", [("ACCOUNT nope", "missing"), ("ACCOUNT", "usage")])
@@ -1181,7 +1103,7 @@ test "after each decision, the account is what a sorter would work out on paper"
 // ## Correcting a label
 
 test "a faulty correction gets the first refusal that applies, and changes nothing" {
-  with_review_stone(() => {
+  with_held_parcel(() => {
     report = send("reader", "REPORT GB-001")
     expect report.starts_with("OK lines=8 status=held ")
     expect_refusals("sorter", [
@@ -1245,16 +1167,7 @@ fn relabel_and_release() {
 }
 
 test "a label is corrected once, and its first figures outlast a crash and the release" {
-  with_review_stone(relabel_and_release)
-}
-
-// Starts the server with neo logged in, and with this parcel sorted.
-fn with_sorted(opening: Str, scenario: fn()) {
-  with_machine(() => {
-    log_in("neo")
-    sort(opening)
-    scenario()
-  })
+  with_held_parcel(relabel_and_release)
 }
 
 test "the tolerance and the difference to sign for follow the corrected label" {
@@ -1300,7 +1213,7 @@ test "a parcel that's relabeled while it's sorted goes on to the same stones" {
 
 test "a released parcel can't be relabeled, and nor is the one inside in its place" {
   with_released_parcel(() => {
-    sort("P2 standard 5 3 inside=4,2.4 seed=228")
+    sort("P2 {one_short}")
     reports = (listed("REPORT GB-001"), listed("REPORT P2"))
     expect_refusals("sorter", [(correct_label, "denied")])
     expect_refusals("neo", [("RELABEL GB-001 5 3 slip", "label"), (correct_label, "released")])
@@ -1314,15 +1227,14 @@ test "a released parcel can't be relabeled, and nor is the one inside in its pla
 
 test "a parcel that was signed for by mistake can reconcile, and its signature stays on record" {
   with_held_parcel(() => {
-    log_in("neo")
     expect send("neo", sign_for_shortage) == "OK status=signed"
-    signature = listed("REPORT P1")[8]
-    expect_refusals("neo", [("RELABEL P1 5 3 slip", "label")])
-    expect send("neo", "RELABEL P1 4 2.4 nothing was lost") == "OK status=reconciled"
+    signature = listed("REPORT GB-001")[8]
+    expect_refusals("neo", [("RELABEL GB-001 5 3 slip", "label")])
+    expect send("neo", "RELABEL GB-001 4 2.4 nothing was lost") == "OK status=reconciled"
     expect_refusals("neo", [(sign_for_shortage, "cleared")])
-    expect send("neo", "RELEASE P1") == "OK status=released"
+    expect send("neo", "RELEASE GB-001") == "OK status=released"
 
-    report = listed("REPORT P1")
+    report = listed("REPORT GB-001")
     expect report[9] == "was_{signature}"
     expect report[8..].map(without_times).join("\n") == """
       relabeled by=neo at=TIME was_stones=5 was_carats=3.0000 reason=nothing was lost
@@ -1334,19 +1246,19 @@ test "a parcel that was signed for by mistake can reconcile, and its signature s
 
 test "a signature for the first label doesn't cover a difference from the corrected one" {
   with_held_parcel(() => {
-    for name in ["neo", "mpho"] { log_in(name) }
+    log_in("mpho")
     expect send("neo", sign_for_shortage) == "OK status=signed"
-    signature = listed("REPORT P1")[8]
-    expect send("neo", "RELABEL P1 6 3.6 the packet says six") == "OK status=held"
-    expect_refusals("neo", [("RELEASE P1", "locked"), (sign_for_shortage, "mismatch")])
-    expect send("mpho", "SIGN P1 -2 -1.1989 two short") == "OK status=signed"
-    expect_refusals("neo", [("SIGN P1 -2 -1.1989 two short", "cleared")])
-    expect send("neo", "RELEASE P1") == "OK status=released"
+    signature = listed("REPORT GB-001")[8]
+    expect send("neo", "RELABEL GB-001 6 3.6 the packet says six") == "OK status=held"
+    expect_refusals("neo", [("RELEASE GB-001", "locked"), (sign_for_shortage, "mismatch")])
+    expect send("mpho", "SIGN GB-001 -2 -1.1989 two short") == "OK status=signed"
+    expect_refusals("neo", [("SIGN GB-001 -2 -1.1989 two short", "cleared")])
+    expect send("neo", "RELEASE GB-001") == "OK status=released"
 
     power_loss()
     start([])
     scenarios.close("reader")
-    report = listed("REPORT P1")
+    report = listed("REPORT GB-001")
     expect report[9] == "was_{signature}"
     expect report[8..].map(without_times).join("\n") == """
       relabeled by=neo at=TIME was_stones=5 was_carats=3.0000 reason=the packet says six
@@ -1366,12 +1278,16 @@ const end_of_q = """
   """
 
 test "a signature from before a correction doesn't read like a loss" {
-  with_sorted("Q standard 5 3 inside=4,2.4 seed=228", () => {
-    for request in ["SIGN Q -1 -0.5989 one short", "RELABEL Q 4 2.4 slip", "RELEASE Q"] {
+  with_held_parcel(() => {
+    for request in [
+      "SIGN GB-001 -1 -0.5989 one short",
+      "RELABEL GB-001 4 2.4 slip",
+      "RELEASE GB-001",
+    ] {
       expect send("neo", request).starts_with("OK ")
     }
 
-    expect listed("REPORT Q")[6..].map(without_times).join("\n") == end_of_q
+    expect listed("REPORT GB-001")[6..].map(without_times).join("\n") == end_of_q
   })
 }
 
@@ -1390,12 +1306,12 @@ test "nor does one that an earlier build released, and its saved reasons stay as
 }
 
 test "a parcel that's held again after a correction has no signed line until it's signed for" {
-  with_sorted("R standard 5 3 inside=4,2.4 seed=228", () => {
-    expect send("neo", "SIGN R -1 -0.5989 one short") == "OK status=signed"
-    expect send("neo", "RELABEL R 6 3.6 six") == "OK status=held"
-    expect not listed("REPORT R").any(line => line.starts_with("signed"))
-    expect send("neo", "SIGN R -2 -1.1989 two short") == "OK status=signed"
-    expect listed("REPORT R")[8..].map(without_times).join("\n") == """
+  with_held_parcel(() => {
+    expect send("neo", "SIGN GB-001 -1 -0.5989 one short") == "OK status=signed"
+    expect send("neo", "RELABEL GB-001 6 3.6 six") == "OK status=held"
+    expect not listed("REPORT GB-001").any(line => line.starts_with("signed"))
+    expect send("neo", "SIGN GB-001 -2 -1.1989 two short") == "OK status=signed"
+    expect listed("REPORT GB-001")[8..].map(without_times).join("\n") == """
       relabeled by=neo at=TIME was_stones=5 was_carats=3.0000 reason=six
       was_signed by=neo at=TIME stones=-1 carats=-0.5989 reason=one short
       signed by=neo at=TIME stones=-2 carats=-1.1989 reason=two short
@@ -1465,7 +1381,7 @@ test "when two supervisors relabel at once during sorting, just one correction i
   with_machine(() => {
     names: List<Text> = ["neo", "mpho"]
     for name in names { log_in(name) }
-    expect send("sorter", "OPEN P1 standard 5 3 inside=4,2.4 seed=228") == "OK seed=228"
+    expect send("sorter", "OPEN P1 {one_short}") == "OK seed=228"
     wait(2s)
     replies = simulate(only: [], () => {
       tasks.map_index(2, at => send(names[at], "RELABEL P1 4 2.400{at} slip"))
@@ -1500,7 +1416,7 @@ test "when a correction races a release, the parcel is either held or leaves as 
 
 test "whatever fails, an answered correction stays, and one that's sent again isn't made twice" {
   set_time_limit(120s)
-  with_review_stone(() => {
+  with_held_parcel(() => {
     log_in("mpho")
     reply = simulate(() => send("mpho", correct_label))
 
@@ -1518,11 +1434,11 @@ test "whatever fails, an answered correction stays, and one that's sent again is
 const token_in_reason = "ERR invalid a reason can't contain a supervisor's token"
 
 test "a reason with a supervisor's token in it is refused, straight after denied" {
-  with_sorted("K standard 5 3 inside=4,2.4 seed=228", () => {
-    report = send("reader", "REPORT K")
+  with_held_parcel(() => {
+    report = send("reader", "REPORT GB-001")
     for request in [
-      "SIGN K -1 -0.5989 one shortLOGIN {neo_token}",
-      "RELABEL K 4 2.4 ask ({mpho_token})",
+      "SIGN GB-001 -1 -0.5989 one shortLOGIN {neo_token}",
+      "RELABEL GB-001 4 2.4 ask ({mpho_token})",
       "SIGN nope 0 0 {neo_token}",
       "RELABEL nope 4 2.4 {neo_token}",
       "REGRADE nope white 3 {mpho_token}",
@@ -1531,13 +1447,13 @@ test "a reason with a supervisor's token in it is refused, straight after denied
       expect send("sorter", request) == "ERR denied only a supervisor who has logged in may do that"
     }
 
-    expect send("reader", "REPORT K") == report
-    expect send("neo", "SIGN K -1 -0.5989 seal 0123456789abcdef0123456789abcdef intact")
+    expect send("reader", "REPORT GB-001") == report
+    expect send("neo", "SIGN GB-001 -1 -0.5989 seal 0123456789abcdef0123456789abcdef intact")
       == "OK status=signed"
-    expect send("neo", "RELEASE K") == "OK status=released"
-    expect send("neo", "ASSIGN K white 3") == "OK pending=0"
-    expect send("neo", "REGRADE K tinted 3 {neo_token}") == token_in_reason
-    expect send("neo", "REGRADE K tinted 3 yellow") == "OK pending=0"
+    expect send("neo", "RELEASE GB-001") == "OK status=released"
+    expect send("neo", "ASSIGN GB-001 white 3") == "OK pending=0"
+    expect send("neo", "REGRADE GB-001 tinted 3 {neo_token}") == token_in_reason
+    expect send("neo", "REGRADE GB-001 tinted 3 yellow") == "OK pending=0"
   })
 }
 
@@ -1564,13 +1480,16 @@ test "no token goes on record in a reason, however it's spelled and whatever is 
     "neo:{neo_token},kago:{token}"
   }
 
-  with_sorted("K standard 5 3 inside=4,2.4 seed=228", () => {
+  with_held_parcel(() => {
     start(["SUPERVISORS={supervisors}"])
     scenarios.close("neo")
     log_in("neo")
     expect send("kago", "LOGIN {token}") == "OK supervisor=kago"
-    for request in ["RELABEL K 6 3.6", "SIGN K -2 -1.1989", "REGRADE K tinted 3"] {
-      if request.starts_with("REGRADE ") { _ = send("neo", "RELEASE K\nASSIGN K white 3") }
+    for request in ["RELABEL GB-001 6 3.6", "SIGN GB-001 -2 -1.1989", "REGRADE GB-001 tinted 3"] {
+      if request.starts_with("REGRADE ") {
+        _ = send("neo", "RELEASE GB-001\nASSIGN GB-001 white 3")
+      }
+
       reason = "{token_neighbors[before]}{token}{token_neighbors[after]}"
       for caller in ["neo", "kago"] { expect send(caller, "{request} {reason}") == token_in_reason }
       expect send("neo", "{request} {reason.replace(" ", " \t")}") == token_in_reason
