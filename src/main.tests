@@ -19,6 +19,15 @@ const usual_settings: List<Str> = ["--listen", "127.0.0.1:8090", "--pace", "1s",
 
 pub fn with_server(scenario: fn()) { scenarios.run(main, settings: usual_settings, scenario) }
 
+// Starts the server on a data folder that has these files.
+pub fn with_saved_data(files: [(Str, [u8])], scenario: fn()) {
+  scenarios.run(main, autostart: false, settings: usual_settings, () => {
+    for (name, contents) in files { scenarios.write_file("data/{name}", contents) }
+    start([])
+    scenario()
+  })
+}
+
 test "boundaries survive a power failure, and can't be replaced" {
   with_server(() => {
     expect send("before", load_standard) == "OK grades=3"
@@ -319,33 +328,6 @@ test "a caller has ten minutes to begin a line and ten to finish it, or it isn't
     expect is_open == is_in_time
     expect send("reader", "STATUS")
       == "OK status={if is_in_time { "signed" } else { "held" }} parcel=P sorted=0"
-  })
-}
-
-// The records of an earlier build, which let P be signed for with just a no-break space. The space
-// that the store had set aside is left out.
-const old_data = embed "../test/old_data/"
-
-test "a signature that was saved with a blank reason still reads, and lets its parcel out" {
-  settings: List<Str> = ["--listen", "127.0.0.1:8090", "SUPERVISORS=neo:{neo_token}"]
-  scenarios.run(main, autostart: false, settings: settings, () => {
-    for (name, contents) in old_data { scenarios.write_file("data/{name}", contents) }
-    start([])
-    signature = "signed by=neo at=2027-01-07T21:46:03.845Z stones=-1 carats=-1.0000 reason=\u{a0}"
-    expect send("before", "REPORT P") == """
-      OK lines=7 status=signed parcel=P sorted=0
-      tray all stones=0 carats=0.0000
-      tray review stones=0 carats=0.0000
-      total stones=0 carats=0.0000
-      label stones=1 carats=1.0000
-      difference stones=-1 carats=-1.0000 tolerance=0.0120
-      run boundaries=b remeasured=0 doubles=0 unsettled=0
-      {signature}
-      """
-    expect send("before", "RELEASE P") == "OK status=released"
-
-    start([])
-    expect send("after", "REPORT P").contains("\n{signature}\nreleased at=")
   })
 }
 
@@ -886,7 +868,7 @@ fn sorting_replies() -> List<Text> {
 }
 
 // Takes GB-001 from its release to a closed account, and then through a crash.
-fn finish_account() {
+pub fn finish_account() {
   at_release = sorting_replies()
   try_faulty_requests()
   assign_stone_3()
@@ -964,19 +946,6 @@ test "closed accounts take no room among the 500 parcels that are listed" {
     lines = ids.filter(id => not ids[1..3].has(id)).map(id => "parcel {id} pending=0")
     expect listed("UNCLOSED") == lines[..500]
     expect listed("UNCLOSED {ids[501]}") == lines[500..]
-  })
-}
-
-// The records of the last build that had no hand grading, which signed for GB-001 and released it.
-const released_data = embed "../test/released_data/"
-
-test "a parcel that an earlier build released can be graded and closed" {
-  scenarios.run(main, autostart: false, settings: usual_settings, () => {
-    for (name, contents) in released_data { scenarios.write_file("data/{name}", contents) }
-    start([])
-    log_in("neo")
-    expect listed("UNCLOSED") == ["parcel GB-001 pending=1"]
-    finish_account()
   })
 }
 
@@ -1145,7 +1114,7 @@ fn stone_replies() -> List<Text> {
 }
 
 // Takes the held GB-001 through a correction and a crash, to its release.
-fn relabel_and_release() {
+pub fn relabel_and_release() {
   while_held = stone_replies()
   log_in("mpho")
   expect send("mpho", correct_label) == "OK status=reconciled"
@@ -1269,7 +1238,8 @@ test "a signature for the first label doesn't cover a difference from the correc
   })
 }
 
-const end_of_q = """
+// How the short parcel's report ends if it's signed for, relabeled to match its trays and released.
+pub const end_after_needless_signature = """
   difference stones=0 carats=0.0011 tolerance=0.0140
   run boundaries=standard remeasured=1 doubles=1 unsettled=0
   relabeled by=neo at=TIME was_stones=5 was_carats=3.0000 reason=slip
@@ -1287,21 +1257,8 @@ test "a signature from before a correction doesn't read like a loss" {
       expect send("neo", request).starts_with("OK ")
     }
 
-    expect listed("REPORT GB-001")[6..].map(without_times).join("\n") == end_of_q
-  })
-}
-
-// The records of the last build that had no was_signed line. It did the same to Q, and then let K
-// be signed for with a token in the reason.
-const relabeled_data = embed "../test/relabeled_data/"
-
-test "nor does one that an earlier build released, and its saved reasons stay as they are" {
-  scenarios.run(main, autostart: false, settings: usual_settings, () => {
-    for (name, contents) in relabeled_data { scenarios.write_file("data/{name}", contents) }
-    start([])
-    expect listed("REPORT Q")[6..].map(without_times).join("\n") == end_of_q
-    expect send("sorter", "RELEASE K") == "OK status=released"
-    expect listed("REPORT K")[8].ends_with(" reason=one shortLOGIN {neo_token}")
+    expect listed("REPORT GB-001")[6..].map(without_times).join("\n")
+      == end_after_needless_signature
   })
 }
 
@@ -1351,29 +1308,6 @@ test "a report keeps every signature, and has a signed line just for the differe
         signature => "{if signature.contains(" {shown} ") { "signed" } else { "was_signed" }} {signature}"
       )
     }
-  })
-}
-
-// The records of the last build that couldn't correct a label, which opened GB-001 and held it.
-const held_data = embed "../test/held_data/"
-
-test "a parcel that an earlier build opened can be relabeled" {
-  scenarios.run(main, autostart: false, settings: usual_settings, () => {
-    for (name, contents) in held_data { scenarios.write_file("data/{name}", contents) }
-    start([])
-    log_in("neo")
-    relabel_and_release()
-  })
-}
-
-test "a signature that was saved with a blank reason outlasts its label's correction" {
-  scenarios.run(main, autostart: false, settings: usual_settings, () => {
-    for (name, contents) in old_data { scenarios.write_file("data/{name}", contents) }
-    start([])
-    log_in("neo")
-    signature = listed("REPORT P")[6]
-    expect send("neo", "RELABEL P 2 1 the packet says two") == "OK status=held"
-    expect listed("REPORT P").last() == "was_{signature}"
   })
 }
 
