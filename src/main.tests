@@ -7,6 +7,7 @@ import server/scenarios {
 import ./scenes/client {
   expect_refusals, field, listed, log_in, mpho_token, neo_token, send, sort, without_times,
 }
+import ./scenes/logins { token_marks }
 import ./scenes/setups {
   load_standard, one_short, sign_for_shortage, stones_of_seed_228, with_empty_parcel,
   with_held_parcel, with_large_parcel, with_machine, with_released_parcel, with_sorted,
@@ -19,9 +20,14 @@ const usual_settings: List<Str> = ["--listen", "127.0.0.1:8090", "--pace", "1s",
 
 pub fn with_server(scenario: fn()) { scenarios.run(main, settings: usual_settings, scenario) }
 
+// Leaves it to the scene to start the server.
+pub fn with_stopped_server(settings: [Str], scenario: fn()) {
+  scenarios.run(main, autostart: false, settings: settings, scenario)
+}
+
 // Starts the server on a data folder that has these files.
 pub fn with_saved_data(files: [(Str, [u8])], scenario: fn()) {
-  scenarios.run(main, autostart: false, settings: usual_settings, () => {
+  with_stopped_server(usual_settings, () => {
     for (name, contents) in files { scenarios.write_file("data/{name}", contents) }
     start([])
     scenario()
@@ -41,21 +47,6 @@ test "boundaries survive a power failure, and can't be replaced" {
       tinted:0.5000-100.0000:400-1000
       """
     expect send("after", "GRADES other").starts_with("ERR missing ")
-  })
-}
-
-test "a line that isn't a command closes the connection, and the lines after it aren't run" {
-  with_server(() => {
-    reply = write_bytes("stranger", "HELLO\n{load_standard}\n", 1s)
-    expect reply.bytes() == "ERR unknown there's no such command\n"
-    expect reply.is_closed()
-    expect send("sorter", "GRADES standard").starts_with("ERR missing ")
-  })
-}
-
-test "a line that's too long is refused" {
-  with_server(() => {
-    expect send("sorter", "LOGIN {"x".repeat(16_385)}").starts_with("ERR long ")
   })
 }
 
@@ -255,16 +246,6 @@ test "a supervisor who records the exact difference lets the parcel out" {
   })
 }
 
-test "a supervisor whose reason isn't in UTF-8 is told so, and can try again" {
-  with_held_parcel(() => {
-    e_acute_in_latin_1: [u8] = [0xe9]
-    request = concat(["SIGN GB-001 -1 -0.5989 counted again with Ren", e_acute_in_latin_1, "\n"])
-    expect write_bytes("neo", request, 1s).bytes().utf8_lossy()
-      == "ERR invalid a request has to be in UTF-8\n"
-    expect send("neo", "SIGN GB-001 -1 -0.5989 counted again with René") == "OK status=signed"
-  })
-}
-
 test "a loss can't be signed for with a reason that says nothing" {
   with_empty_parcel(() => {
     for reason in ["\u{a0}", "\u{200b}", "\u{3000}", "..."] {
@@ -279,58 +260,6 @@ test "a loss can't be signed for with a reason that says nothing" {
   })
 }
 
-const blank_line_reply = "ERR usage a request begins with a command"
-
-test "a blank line doesn't log a supervisor out" {
-  with_empty_parcel(() => {
-    for line in ["", "  \r"] { expect send("neo", line) == blank_line_reply }
-    expect send("neo", "SIGN P -1 -1 seal broken") == "OK status=signed"
-
-    reply = write_bytes("neo", "status\n", 1s)
-    expect reply.bytes() == "ERR unknown there's no such command\n"
-    expect reply.is_closed()
-  })
-}
-
-type Blank = Int where 0 <= it < 3
-
-test "any blank line gets one reply, and leaves the connection as it was" (blanks: List<Blank>) {
-  line = blanks.map(at => " \t\r"[at]).utf8_lossy()
-  with_empty_parcel(() => {
-    requests = "{line}\nSIGN P -1 -1 seal broken"
-    expect send("sorter", requests).starts_with("{blank_line_reply}\nERR denied ")
-    expect send("neo", requests) == "{blank_line_reply}\nOK status=signed"
-  })
-}
-
-test "pausing in the middle of a line doesn't log a supervisor out" {
-  with_server(() => {
-    log_in("neo")
-    expect not write_bytes("neo", "CLOSE no", 45s).is_closed()
-    expect send("neo", "pe") == "ERR missing nothing is on record as nope"
-  })
-}
-
-// No sum of these is within a second of ten minutes.
-const pauses: List<Duration> = [0s, 45s, 298s, 595s, 605s]
-
-// A line is sent in three parts, and the first two would be accepted as a request.
-test "a caller has ten minutes to begin a line and ten to finish it, or it isn't carried out" {
-  (before, first, second) = (each(pauses), each(pauses), each(pauses))
-  with_empty_parcel(() => {
-    var is_open = true
-    for (pause, part) in [(before, "S"), (first, "IGN P -1 -1 seal broken"), (second, "\n")] {
-      wait(pause)
-      is_open = is_open and not write_bytes("neo", part, 100ms).is_closed()
-    }
-
-    is_in_time = before < 10m and first + second < 10m
-    expect is_open == is_in_time
-    expect send("reader", "STATUS")
-      == "OK status={if is_in_time { "signed" } else { "held" }} parcel=P sorted=0"
-  })
-}
-
 test "nobody else can record a difference, even while a supervisor is logged in" {
   with_held_parcel(() => {
     expect send("sorter", sign_for_shortage).starts_with("ERR denied ")
@@ -338,88 +267,6 @@ test "nobody else can record a difference, even while a supervisor is logged in"
     reply = write_bytes("guesser", "LOGIN neo\n{sign_for_shortage}\n", 1s)
     expect reply.bytes() == "ERR token that isn't a supervisor's token\n"
     expect reply.is_closed()
-    expect send("sorter", "STATUS") == "OK status=held parcel=GB-001 sorted=4"
-  })
-}
-
-test "a supervisor whose token is a phrase can let a held parcel out" {
-  with_held_parcel(() => {
-    start(["SUPERVISORS=kago:correct horse battery staple"])
-    expect send("kago", "LOGIN correct horse battery staple") == "OK supervisor=kago"
-    expect send("kago", sign_for_shortage) == "OK status=signed"
-    expect send("kago", "RELEASE GB-001") == "OK status=released"
-  })
-}
-
-// Whether the server will start with this token. If it does, the token has to log in.
-fn try_token(token: Str) -> Bool {
-  since = checkpoint()
-  start(["SUPERVISORS=\{{json.quote(token).replace("}", `\u007d`)}:\"kago\"}"])
-  if since.exit_codes().has(2) { return false }
-  expect send("kago", "LOGIN {token}") == "OK supervisor=kago"
-  scenarios.close("kago")
-  true
-}
-
-test "any token that the server starts with can log in" (token: Text) {
-  with_server(() => {
-    _ = try_token(token)
-
-    // Few drawn ones are long enough by themselves.
-    _ = try_token("{token}0123456789abcdef{token}")
-  })
-}
-
-test "so can one with white space anywhere in it, or of the greatest length" {
-  with_server(() => {
-    long = "0123456789abcdef"
-    for space in [" ", "  ", "\t", "\r", "\n", "\u{b}", "\u{c}", "\u{a0}", "\u{2028}"] {
-      for token in ["{long}{space}b", "{space}{long}", "{long}{space}"] { _ = try_token(token) }
-    }
-
-    expect try_token("{long}  b c")
-    expect try_token("x".repeat(16_384))
-    expect not try_token("x".repeat(16_385))
-  })
-}
-
-test "the server won't start with a token whose login would be taken for HTTP" {
-  with_server(() => { expect not try_token("0123456789abcdef HTTP/1.1") })
-}
-
-test "a token that's shaped like any protocol's first line can log in, if the server starts" {
-  target = each("0123456789abcdef", "/0123456789abcdef", "http://a/0123456789", "01234567 89abcdef")
-  with_server(() => {
-    for protocol in ["HTTP", "http", "RTSP", "SIP"] {
-      for version in ["", "/", "/1.0", "/2", "/1.x", "/1.1 b"] {
-        _ = try_token("{target} {protocol}{version}")
-      }
-    }
-  })
-}
-
-const throttled = "ERR throttled too many wrong tokens have come from this address"
-
-test "wrong tokens end in a throttle, which lets one more through every two seconds" {
-  with_held_parcel(() => {
-    replies = tasks.map_index(40, i => send("guesser-{i}", "LOGIN {i}"))
-    expect replies.count(reply => reply.starts_with("ERR token ")) == 30
-    expect replies.count(reply => reply == throttled) == 10
-
-    // A guesser gets no further line run, but a supervisor isn't locked out.
-    reply = write_bytes("guesser", "LOGIN 4821\n{sign_for_shortage}\n", 1s)
-    expect reply.bytes() == "{throttled}\n"
-    expect reply.is_closed()
-    scenarios.close("neo")
-    log_in("neo")
-
-    // Spaces around a guess don't make it a long token.
-    expect send("guesser", "LOGIN {" ".repeat(16)}4821{" ".repeat(16)}") == throttled
-
-    wait(2s)
-    log_in("mpho")
-    expect send("guesser", "LOGIN 40").starts_with("ERR token ")
-    expect send("guesser", "LOGIN 41") == throttled
     expect send("sorter", "STATUS") == "OK status=held parcel=GB-001 sorted=4"
   })
 }
@@ -489,13 +336,6 @@ test "no reply depends on a supervisor's token, and it's neither logged nor save
   })
 }
 
-test "a login ends with its connection" {
-  with_held_parcel(() => {
-    scenarios.close("neo")
-    expect send("neo", sign_for_shortage).starts_with("ERR denied ")
-  })
-}
-
 test "when two supervisors sign and release at once, each is done once" {
   with_held_parcel(() => {
     log_in("mpho")
@@ -522,89 +362,6 @@ test "a release whose caller has gone takes effect, and shows only once it's on 
     wait(10s)
     expect send("reader", "STATUS") == "OK status=empty"
     expect send("reader", "REPORT GB-001").starts_with("OK lines=10 status=released ")
-  })
-}
-
-test "the server won't start without a supervisor whose name fits in a report" {
-  settings: List<Str> = [
-    each("OTHER=1", "SUPERVISORS=", "SUPERVISORS=\{}", "SUPERVISORS=a b:0123456789abcdef"),
-  ]
-  scenarios.run(main, autostart: false, settings: settings, () => {
-    expect scenarios.run_command("--listen 127.0.0.1:8090").exit_code == 2
-  })
-}
-
-const short_token_error =
-  "error: SUPERVISORS: tokens need at least 16 bytes, and pairs go name:token"
-    + " (in JSON, each token maps to its name)\n"
-
-// The message is always the same and nothing else is printed, so it can't tell of a name or a
-// token.
-fn expect_short_token_refused(supervisors: Str) {
-  scenarios.run(main, autostart: false, settings: ["SUPERVISORS={supervisors}"], () => {
-    // A scene's disk starts with a folder named data, so this names another.
-    server = scenarios.start_command("--listen 127.0.0.1:8090 --data records")
-    expect server.wait_for_exit(5s) == 2
-    expect server.stderr() == short_token_error and server.stdout() == ""
-    expect not scenarios.main_host().edit_disk(disk => disk.is_folder("records"))
-  })
-}
-
-test "the server won't start with a short token, or with a name in a token's place" {
-  expect_short_token_refused(
-    each(
-      "neo:123456789012345",
-      "0123456789abcdef0123456789abcdef:neo",
-      "neo:1234567890123456,mpho:4821",
-      `{"4821":"keamogetse.molefe"}`,
-      // These are wrong in another way too, but it's the short token that explains them.
-      "neo:",
-      "0123456789abcdef0123456789abcdef+=:neo",
-      "0123456789abcdef:neo,fedcba9876543210:neo",
-      `{"neo":"0123456789abcdef","neo":"fedcba9876543210"}`,
-      // An escape counts as what it stands for.
-      ` {"\u0034\u0038\u0032\u0031":"keamogetse.molefe"} `,
-    )
-  )
-}
-
-test "a token of 16 bytes is enough, in either form" {
-  (supervisors, token) = each(
-    ("neo:1234567890123456", "1234567890123456"),
-    (`{"12345678,0123456":"neo"}`, "12345678,0123456"),
-    ("neo:12345678:0123456", "12345678:0123456"),
-    ("neo:éééééééé", "éééééééé"),
-  )
-  with_server(() => {
-    start(["SUPERVISORS={supervisors}"])
-    expect send("neo", "LOGIN {token}") == "OK supervisor=neo"
-  })
-}
-
-// These make tokens on both sides of 16 bytes, with characters that are easy to miscount or to take
-// for the token's end. Only JSON can hold the last two.
-const token_marks: List<Text> = ["", ":", " ", "é", "\\", "\{", ",", "\""]
-
-type Mark = Int where 0 <= it < token_marks.size
-type Padding = Int where 12 <= it <= 20
-type TokenPlans = List<(Mark, Padding)> where 1 <= it.size <= 3
-
-test "the server starts exactly when every token has 16 bytes" (plans: TokenPlans, as_json: Bool) {
-  var names = Map<Text, Text>()
-  for at, (mark, padding) in plans {
-    names["{at}{token_marks[mark]}{"x".repeat(padding)}"] = "s{at}"
-  }
-
-  supervisors = if as_json or names.any((token, _) => token.has(',') or token.has('"')) {
-    json.encode(names)
-  } else {
-    names.map((token, name) => "{name}:{token}").join(",")
-  }
-
-  if names.any((token, _) => token.size < 16) { return expect_short_token_refused(supervisors) }
-  with_server(() => {
-    start(["SUPERVISORS={supervisors}"])
-    for token, name in names { expect send(name, "LOGIN {token}") == "OK supervisor={name}" }
   })
 }
 
@@ -1362,8 +1119,6 @@ test "whatever fails, an answered correction stays, and one that's sent again is
     expect listed("REPORT GB-001").map(without_times).join("\n") == relabeled_report
   })
 }
-
-// ## Tokens in reasons
 
 const token_in_reason = "ERR invalid a reason can't contain a supervisor's token"
 
