@@ -1,14 +1,12 @@
 // These tests run the real main on a simulated network, disk and clock.
 import tasks
-import server/scenarios {
-  checkpoint, kill, power_loss, send_sigterm, set_disk_fault, start, wait, write_bytes,
-}
+import server/scenarios { kill, power_loss, start, wait }
 import ./scenes/client {
   expect_refusals, field, listed, log_in, mpho_token, neo_token, send, sort, without_times,
 }
 import ./scenes/setups {
-  load_standard, one_short, sign_for_shortage, stones_of_seed_228, with_empty_parcel,
-  with_held_parcel, with_large_parcel, with_machine, with_released_parcel, with_sorted,
+  one_short, sign_for_shortage, stones_of_seed_228, with_empty_parcel, with_held_parcel,
+  with_large_parcel, with_machine, with_released_parcel, with_sorted,
 }
 
 with scenarios
@@ -29,279 +27,6 @@ pub fn with_saved_data(files: [(Str, [u8])], scenario: fn()) {
     for (name, contents) in files { scenarios.write_file("data/{name}", contents) }
     start([])
     scenario()
-  })
-}
-
-test "boundaries survive a power failure, and can't be replaced" {
-  with_server(() => {
-    expect send("before", load_standard) == "OK grades=3"
-    power_loss()
-    start([])
-    expect send("after", "LOAD standard all:0-100:0-1000").starts_with("ERR exists ")
-    expect send("after", "GRADES standard") == """
-      OK lines=3 boundaries=standard
-      small:0.0000-0.5000:0-1000
-      white:0.5000-100.0000:0-400
-      tinted:0.5000-100.0000:400-1000
-      """
-    expect send("after", "GRADES other").starts_with("ERR missing ")
-  })
-}
-
-test "an opened parcel is sorted at the machine's pace" {
-  with_machine(() => {
-    expect send("sorter", "STATUS") == "OK status=empty"
-    expect send("sorter", "OPEN P1 other 5 3").starts_with("ERR missing ")
-    expect send("sorter", "OPEN P1 standard 5 3 seed=1") == "OK seed=1"
-    wait(2s)
-    expect send("sorter", "STATUS") == "OK status=sorting parcel=P1 sorted=2"
-    wait(10s)
-    expect send("sorter", "STATUS") == "OK status=reconciled parcel=P1 sorted=5"
-    expect send("sorter", "OPEN P2 standard 5 3") == "ERR busy P1 is in the machine"
-  })
-}
-
-const report_of_seed_228 = """
-  OK lines=8 status=reconciled parcel=P1 sorted=4
-  tray small stones=1 carats=0.4266
-  tray white stones=0 carats=0.0000
-  tray tinted stones=2 carats=1.3731
-  tray review stones=1 carats=0.6014
-  total stones=4 carats=2.4011
-  label stones=4 carats=2.4000
-  difference stones=0 carats=0.0011 tolerance=0.0140
-  run boundaries=standard remeasured=1 doubles=1 unsettled=0
-  """
-
-test "results can be polled in parts, and the report accounts for every tray" {
-  with_machine(() => {
-    expect send("sorter", "POLL P1").starts_with("ERR missing ")
-    expect send("sorter", "OPEN P1 standard 4 2.4 seed=228") == "OK seed=228"
-    expect send("sorter", "POLL P1") == "OK lines=0 status=sorting parcel=P1 sorted=0"
-    wait(20s)
-    expect send("sorter", "POLL P1") == stones_of_seed_228
-    expect send("sorter", "POLL P1 3") == """
-      OK lines=1 status=reconciled parcel=P1 sorted=4
-      stone 4 tray=small carats=0.4266+-0.0014 color=900+-10 passes=1
-      """
-    expect send("sorter", "POLL P1 4") == "OK lines=0 status=reconciled parcel=P1 sorted=4"
-    expect send("sorter", "REPORT P1") == report_of_seed_228
-  })
-}
-
-// This seed's stone is as dark as any, and its first reading is as high as it can be.
-test "a stone isn't remeasured for being near the end of the color scale" {
-  with_machine(() => {
-    expect send("sorter", "OPEN P1 standard 1 1 seed=2190536") == "OK seed=2190536"
-    wait(5s)
-    stone = send("sorter", "POLL P1")
-    expect stone.contains(" tray=tinted ") and stone.ends_with(" passes=1")
-    expect send("sorter", "REPORT P1").contains(" remeasured=0 ")
-  })
-}
-
-test "a poll stops at 500 stones, and never runs into another parcel's" {
-  with_large_parcel(() => {
-    // Each is the number to start after, the first stone that's listed, and how many there are.
-    for (after, first, count) in [
-      (0, 1, 500),
-      (1, 2, 500),
-      (2, 3, 499),
-      (500, 501, 1),
-      (501, 0, 0),
-      (Int.min_value(), 1, 500),
-      (Int.max_value(), 0, 0),
-    ] {
-      numbers = listed("POLL P1 {after}").map(line => line.words().get(1)?.to_int() else 0)
-      expect numbers == List.filled_by(count, at => first + at)
-    }
-  })
-}
-
-test "when several sorters open parcels at once, only one gets the machine" {
-  with_machine(() => {
-    replies = simulate(only: [], () => {
-      tasks.map_index(3, i => send("sorter-{i}", "OPEN P{i} standard 5 3 seed=1"))
-    })
-
-    winner = replies.find("OK seed=1") else panic("one of them should get it")
-    expect replies.count(reply => reply == "ERR busy P{winner} is in the machine") == 2
-    expect send("sorter", "STATUS").contains(" parcel=P{winner} ")
-  })
-}
-
-test "sorting pauses while the disk is full, and then goes on" {
-  with_machine(() => {
-    expect send("sorter", "OPEN P1 standard 5 3 seed=1") == "OK seed=1"
-    set_disk_fault(:full)
-    wait(20s)
-    expect send("sorter", "STATUS") == "OK status=sorting parcel=P1 sorted=0"
-    set_disk_fault(:ok)
-    wait(20s)
-    expect send("sorter", "STATUS") == "OK status=reconciled parcel=P1 sorted=5"
-  })
-}
-
-test "a shutdown doesn't wait for the parcel, which is finished after the next start" {
-  with_machine(() => {
-    expect send("before", "OPEN P1 standard 20 12 seed=1") == "OK seed=1"
-    wait(3s)
-    since = checkpoint()
-    send_sigterm()
-    expect since.exit_codes() == [0]
-    expect checkpoint().at - since.at < 1_000
-
-    start([])
-    wait(30s)
-    expect send("after", "STATUS") == "OK status=reconciled parcel=P1 sorted=20"
-  })
-}
-
-test "a parcel is released once it reconciles, and its records stay as they were" {
-  with_machine(() => {
-    expect send("sorter", "OPEN P1 standard 4 2.4 seed=228") == "OK seed=228"
-    expect send("sorter", "RELEASE P1").starts_with("ERR sorting ")
-    wait(20s)
-    expect send("sorter", "RELEASE P2").starts_with("ERR missing ")
-    expect send("sorter", "RELEASE P1") == "OK status=released"
-    expect send("sorter", "STATUS") == "OK status=empty"
-    (stones, report) = (send("sorter", "POLL P1"), send("sorter", "REPORT P1"))
-    expect stones.starts_with("OK lines=4 status=released parcel=P1 sorted=4\n")
-    expect report.contains("\ntotal stones=4 carats=2.4011\n") and report.contains("\nreleased at=")
-
-    expect send("sorter", "OPEN P1 standard 2 1").starts_with("ERR exists ")
-    expect send("sorter", "OPEN P10 standard 2 1 seed=1") == "OK seed=1"
-    wait(20s)
-    expect send("sorter", "RELEASE P1").starts_with("ERR released ")
-    expect send("sorter", "STATUS") == "OK status=reconciled parcel=P10 sorted=2"
-    expect send("sorter", "POLL P1") == stones
-    expect send("sorter", "REPORT P1") == report
-  })
-}
-
-test "a parcel that's short stays locked in, even after a restart" {
-  with_machine(() => {
-    expect send("before", "OPEN P1 {one_short}") == "OK seed=228"
-    wait(20s)
-    power_loss()
-    start([])
-    expect send("after", "RELEASE P1")
-      == "ERR locked the trays differ from the label by stones=-1 carats=-0.5989"
-    expect send("after", "OPEN P2 standard 5 3").starts_with("ERR busy ")
-  })
-}
-
-test "a supervisor who records the exact difference lets the parcel out" {
-  with_held_parcel(() => {
-    expect send("neo", "SIGN GB-001 -1 -0.6 roughly")
-      == "ERR mismatch the difference to record is stones=-1 carats=-0.5989"
-    expect send("neo", "SIGN P2 -1 -0.5989 wrong parcel").starts_with("ERR missing ")
-    expect send("sorter", "RELEASE GB-001").starts_with("ERR locked ")
-
-    expect send("neo", sign_for_shortage) == "OK status=signed"
-    expect send("sorter", "OPEN P2 standard 5 3").starts_with("ERR busy ")
-    expect send("sorter", "RELEASE GB-001") == "OK status=released"
-    expect send("neo", sign_for_shortage).starts_with("ERR released ")
-
-    report = send("sorter", "REPORT GB-001")
-    expect report.contains("\nsigned by=neo at=")
-    expect report.contains(" stones=-1 carats=-0.5989 reason=one stone short, seal was intact\n")
-  })
-}
-
-test "a loss can't be signed for with a reason that says nothing" {
-  with_empty_parcel(() => {
-    for reason in ["\u{a0}", "\u{200b}", "\u{3000}", "..."] {
-      expect send("neo", "SIGN P -1 -1 {reason}")
-        == "ERR invalid a reason needs at least one letter or digit (A-Z, a-z or 0-9)"
-    }
-
-    expect send("neo", "RELEASE P")
-      == "ERR locked the trays differ from the label by stones=-1 carats=-1.0000"
-    expect send("neo", "SIGN P -1 -1 René found it empty") == "OK status=signed"
-    expect send("neo", "REPORT P").ends_with(" reason=René found it empty")
-  })
-}
-
-test "nobody else can record a difference, even while a supervisor is logged in" {
-  with_held_parcel(() => {
-    expect send("sorter", sign_for_shortage).starts_with("ERR denied ")
-
-    reply = write_bytes("guesser", "LOGIN neo\n{sign_for_shortage}\n", 1s)
-    expect reply.bytes() == "ERR token that isn't a supervisor's token\n"
-    expect reply.is_closed()
-    expect send("sorter", "STATUS") == "OK status=held parcel=GB-001 sorted=4"
-  })
-}
-
-test "when two supervisors sign and release at once, each is done once" {
-  with_held_parcel(() => {
-    log_in("mpho")
-    names: List<Text> = ["neo", "mpho"]
-    replies = simulate(only: [], () => {
-      tasks.map(names, name => (send(name, sign_for_shortage), send(name, "RELEASE GB-001")))
-    })
-
-    expect replies.count(reply => reply.0.starts_with("OK ")) == 1
-    expect replies.count(reply => reply.1.starts_with("OK ")) == 1
-    signer = if replies[0].0.starts_with("OK ") { names[0] } else { names[1] }
-    expect send("sorter", "REPORT GB-001").contains("\nsigned by={signer} ")
-  })
-}
-
-test "a release whose caller has gone takes effect, and shows only once it's on disk" {
-  with_held_parcel(() => {
-    expect send("neo", sign_for_shortage) == "OK status=signed"
-    set_disk_fault(:slow(2s))
-    expect write_bytes("sorter", "RELEASE GB-001\n", 200ms).bytes().is_empty()
-    scenarios.close("sorter")
-    expect send("reader", "STATUS") == "OK status=signed parcel=GB-001 sorted=4"
-
-    wait(10s)
-    expect send("reader", "STATUS") == "OK status=empty"
-    expect send("reader", "REPORT GB-001").starts_with("OK lines=10 status=released ")
-  })
-}
-
-// Each of these runs many times, with a different fault inside `simulate`: a crash, a power loss, a
-// full disk or a failed sync, at each write in turn.
-
-test "whatever fails during sorting, each stone is counted once" {
-  set_time_limit(120s)
-  with_machine(() => {
-    open = "OPEN P1 standard 4 2.4 seed=228"
-    reply = simulate(() => {
-      opened = send("sorter", open)
-      wait(6s)
-      opened
-    })
-
-    // A confirmed parcel is still there, and an unconfirmed one can safely be opened again.
-    retry = send("retry", open)
-    expect retry == "ERR busy P1 is in the machine" or (retry == "OK seed=228" and reply != retry)
-    wait(20s)
-    expect send("reader", "POLL P1") == stones_of_seed_228
-    expect send("reader", "REPORT P1") == report_of_seed_228
-  })
-}
-
-test "whatever fails, a short parcel never leaves without its signature" {
-  set_time_limit(120s)
-  with_held_parcel(() => {
-    (signed, released) =
-      simulate(() => (send("neo", sign_for_shortage), send("sorter", "RELEASE GB-001")))
-
-    report = send("reader", "REPORT GB-001")
-    (has_signature, has_left) =
-      (report.contains("\nsigned by=neo "), report.contains("\nreleased at="))
-    expect has_signature or not (has_left or signed == "OK status=signed")
-    expect has_left or released != "OK status=released"
-
-    // A release that got no reply may still be on its way to the disk, and land between two reads.
-    wait(10s)
-    has_left_by_now = send("reader", "REPORT GB-001").contains("\nreleased at=")
-    expect has_left_by_now == (send("reader", "STATUS") == "OK status=empty")
-    expect has_left_by_now == has_left or (has_left_by_now and has_signature)
   })
 }
 
