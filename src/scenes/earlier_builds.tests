@@ -1,9 +1,8 @@
 // Data that earlier builds saved. Each folder leaves out the space that the store had set aside.
 import server/scenarios { start }
-import ../main {
-  end_after_needless_signature, finish_account, relabel_and_release, with_saved_data,
-}
+import ../main { finish_account, with_saved_data }
 import ./client { listed, log_in, neo_token, send, without_times }
+import ./relabeling { end_after_needless_signature, relabel_and_release }
 
 with scenarios
 
