@@ -1,6 +1,6 @@
 // Runs the largest parcel through the built server, with the most grades and many callers, and
 // kills the server partway through. Then grades as large a parcel wholly by hand. Tests of
-// behavior, races and faults are in src/main.tests.
+// behavior, races and faults are in src/scenes/.
 //
 // This starts in an empty folder, with the program's path in PROGRAM and a free port in PORT.
 import exec

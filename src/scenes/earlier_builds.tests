@@ -1,7 +1,8 @@
 // Data that earlier builds saved. Each folder leaves out the space that the store had set aside.
 import server/scenarios { start }
-import ../main { finish_account, with_saved_data }
+import ../main { with_saved_data }
 import ./client { listed, log_in, neo_token, send, without_times }
+import ./hand_grading { finish_account }
 import ./relabeling { end_after_needless_signature, relabel_and_release }
 
 with scenarios
