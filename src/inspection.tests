@@ -82,7 +82,7 @@ type StoneWeight = Int where 200 <= it <= 400_000
 type Distance = Int where 0 <= it < 100
 type NearTint = Int where 380 <= it <= 420
 
-test "nor does it lean between two boundaries, or where they meet one of color" (
+test "a stone's weight leans neither way between two boundaries, or where they meet one of color" (
   weight: StoneWeight,
   below: Distance,
   above: Distance,

@@ -79,7 +79,7 @@ test "an honest parcel reconciles with a boundary next to most of its stones" {
   expect sort(label, label, each(1..=10), split_at(boundary)).0.status() is :reconciled
 }
 
-test "no such boundary lets out a parcel that's light or heavy" {
+test "a light or heavy parcel is held, even with a boundary next to most of its stones" {
   set_time_limit(120s)
   (boundary, stones, carats, excess, tolerance) = each(
     (190, 5_000, 125, -2_500, 1_500),
