@@ -27,6 +27,10 @@ pub fn log_in(name: Str) {
 // Opens a parcel, and waits until it's sorted.
 pub fn sort(opening: Str) {
   expect send("neo", "OPEN {opening}").starts_with("OK seed=")
+  wait_until_sorted()
+}
+
+pub fn wait_until_sorted() {
   while send("neo", "STATUS").starts_with("OK status=sorting ") { wait(1s) }
 }
 

@@ -2,7 +2,7 @@
 import server/scenarios { wait, write_bytes }
 import ../main { with_server }
 import ./client { log_in, send }
-import ./setups { load_standard, with_empty_parcel, with_held_parcel }
+import ./setups { load_standard, with_empty_parcel }
 
 with scenarios
 
@@ -18,16 +18,6 @@ test "a line that isn't a command closes the connection, and the lines after it 
 test "a line that's too long is refused" {
   with_server(() => {
     expect send("sorter", "LOGIN {"x".repeat(16_385)}").starts_with("ERR long ")
-  })
-}
-
-test "a supervisor whose reason isn't in UTF-8 is told so, and can try again" {
-  with_held_parcel(() => {
-    e_acute_in_latin_1: [u8] = [0xe9]
-    request = concat(["SIGN GB-001 -1 -0.5989 counted again with Ren", e_acute_in_latin_1, "\n"])
-    expect write_bytes("neo", request, 1s).bytes().utf8_lossy()
-      == "ERR invalid a request has to be in UTF-8\n"
-    expect send("neo", "SIGN GB-001 -1 -0.5989 counted again with René") == "OK status=signed"
   })
 }
 

@@ -3,7 +3,7 @@ import json
 import tasks
 import server/scenarios { checkpoint, start, wait, write_bytes }
 import ../main { with_server, with_stopped_server }
-import ./client { log_in, send }
+import ./client { listed, log_in, mpho_token, send, without_times }
 import ./setups { sign_for_shortage, with_held_parcel }
 
 with scenarios
@@ -12,6 +12,15 @@ test "a login ends with its connection" {
   with_held_parcel(() => {
     scenarios.close("neo")
     expect send("neo", sign_for_shortage).starts_with("ERR denied ")
+  })
+}
+
+test "a second login replaces the first" {
+  with_held_parcel(() => {
+    expect send("neo", "LOGIN {mpho_token}") == "OK supervisor=mpho"
+    expect send("neo", "SIGN GB-001 -1 -0.5989 one \t  short") == "OK status=signed"
+    expect listed("REPORT GB-001").map(without_times).last()
+      == "signed by=mpho at=TIME stones=-1 carats=-0.5989 reason=one short"
   })
 }
 

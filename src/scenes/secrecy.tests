@@ -4,7 +4,9 @@ import server/scenarios { checkpoint, start }
 import ../main { with_server }
 import ./client { log_in, mpho_token, neo_token, send }
 import ./logins { token_marks }
-import ./setups { load_standard, one_short, sign_for_shortage, with_held_parcel }
+import ./setups {
+  load_standard, one_short, sign_for_shortage, with_held_parcel, with_released_parcel,
+}
 
 with scenarios
 
@@ -98,6 +100,15 @@ test "a reason with a supervisor's token in it is refused, straight after denied
     expect send("neo", "ASSIGN GB-001 white 3") == "OK pending=0"
     expect send("neo", "REGRADE GB-001 tinted 3 {neo_token}") == token_in_reason
     expect send("neo", "REGRADE GB-001 tinted 3 yellow") == "OK pending=0"
+  })
+}
+
+test "a token in a reason is refused ahead of a closed account" {
+  with_released_parcel(() => {
+    expect send("neo", "ASSIGN GB-001 white 3") == "OK pending=0"
+    expect send("neo", "CLOSE GB-001") == "OK account=closed"
+    expect send("neo", "REGRADE GB-001 tinted 3 {neo_token}") == token_in_reason
+    expect send("neo", "REGRADE GB-001 tinted 3 late") == "ERR closed the parcel's account is final"
   })
 }
 

@@ -80,8 +80,12 @@ pub fn with_held_parcel(scenario: fn()) { with_sorted("GB-001 {one_short}", scen
 // The same, once GB-001 has been signed for and released.
 pub fn with_released_parcel(scenario: fn()) {
   with_held_parcel(() => {
-    expect send("neo", sign_for_shortage) == "OK status=signed"
-    expect send("neo", "RELEASE GB-001") == "OK status=released"
+    sign_and_release()
     scenario()
   })
+}
+
+pub fn sign_and_release() {
+  expect send("neo", sign_for_shortage) == "OK status=signed"
+  expect send("neo", "RELEASE GB-001") == "OK status=released"
 }

@@ -2,8 +2,10 @@
 import tasks
 import server/scenarios { checkpoint, power_loss, send_sigterm, set_disk_fault, start, wait }
 import ../main { with_server }
-import ./client { listed, send }
-import ./setups { load_standard, stones_of_seed_228, with_large_parcel, with_machine }
+import ./client { field, listed, send, sort, wait_until_sorted }
+import ./setups {
+  load_standard, stones_of_seed_228, with_large_parcel, with_machine, with_released_parcel,
+}
 
 with scenarios
 
@@ -61,6 +63,16 @@ test "results can be polled in parts, and the report accounts for every tray" {
       """
     expect send("sorter", "POLL P1 4") == "OK lines=0 status=reconciled parcel=P1 sorted=4"
     expect send("sorter", "REPORT P1") == report_of_seed_228
+  })
+}
+
+test "a seed that the machine chose repeats its run" {
+  with_released_parcel(() => {
+    seed = field(send("neo", "OPEN R standard 20 12"), "seed")
+    wait_until_sorted()
+    expect send("neo", "RELEASE R") == "OK status=released"
+    sort("S standard 20 12 seed={seed}")
+    expect listed("POLL R").size == 20 and listed("POLL S") == listed("POLL R")
   })
 }
 
