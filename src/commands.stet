@@ -1,6 +1,6 @@
 // The requests that write. Each one edits a draft of the State, which is discarded if it fails.
 import ./account { Closing }
-import ./hand_grading { Correction, Decision }
+import ./hand_grading { Regrading, Decision }
 import ./hopper { Hopper }
 import ./parcel { is_tolerance_for, NewReason, Relabeling, SignOff }
 import ./protocol { Command }
@@ -118,7 +118,7 @@ pub fn run(
         and not tokens.appear_in(reason)
         and (old state).may_grade(id, number, grade)
         and (old state).decided(id, number) is some(was)
-        and was.correction is none
+        and was.regrading is none
         and was.assigned.grade != grade)
   }
 
@@ -136,8 +136,8 @@ pub fn run(
           and graded?.assigned == Decision { grade, supervisor: sender.name, at: now }
         :regrade(named, grade, stone, reason) if named == id and stone == number => supervisor
             is some(sender)
-          and graded?.correction
-            == Correction { decision: Decision { grade, supervisor: sender.name, at: now }, reason }
+          and graded?.regrading
+            == Regrading { decision: Decision { grade, supervisor: sender.name, at: now }, reason }
         else => graded == (old state).decided(id, number)
       }
     }
@@ -164,9 +164,9 @@ pub fn run(
 
   claim if succeeds {
     every id: Name, number: Int {
-      if state.decided(id, number)?.correction is some(corrected) {
-        (old state).decided(id, number)?.correction == corrected
-          or not tokens.appear_in(corrected.reason)
+      if state.decided(id, number)?.regrading is some(regraded) {
+        (old state).decided(id, number)?.regrading == regraded
+          or not tokens.appear_in(regraded.reason)
       }
     }
   }

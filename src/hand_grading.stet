@@ -1,4 +1,5 @@
 // What supervisors decide about the stones in a review tray.
+import server/store
 import ./grading { Boundaries }
 import ./machine { StoneRecord }
 import ./parcel { NewReason }
@@ -7,7 +8,8 @@ import ./units { Name, Tally, Weight }
 
 pub data Decision { grade: Name, supervisor: Name, at: Moment }
 
-pub data Correction { decision: Decision, reason: NewReason }
+// A second decision about a stone, which REGRADE makes.
+pub data Regrading { decision: Decision, reason: NewReason }
 
 // A review stone that has been given a grade. It repeats the stone's parcel and recorded weight,
 // because the rule on totals can only read this row.
@@ -15,10 +17,12 @@ pub data HandGrade {
   parcel: Name,
   weight: Weight,
   assigned: Decision,
-  correction: Correction? = none,
+  regrading: Regrading? = none,
 }
 
-pub fn HandGrade.latest(self) -> Decision { @correction?.decision else @assigned }
+pub HandGrade is store.Row { regrading as "correction" }  // Saved data has the field's old name.
+
+pub fn HandGrade.latest(self) -> Decision { @regrading?.decision else @assigned }
 
 pub fn HandGrade.tally(self) -> Tally { Tally { stones: 1, weight: @weight } }
 

@@ -125,7 +125,7 @@ test "an assignment has 1 to 500 different stones" {
   }
 }
 
-test "a correction's reason follows a signature's rules" {
+test "a regrading's reason follows a signature's rules" {
   expect refusal("REGRADE P1 white 3").starts_with("ERR usage REGRADE ")
   for reason in ["é  7", "...", "\u{a0}", "a\u{1b}[2K", "x".repeat(500), "x".repeat(501)] {
     expect refusal("REGRADE P1 white 3 {reason}") == refusal("SIGN P1 1 0.5 {reason}")

@@ -73,9 +73,9 @@ fn review_line(parcel: Parcel, stone: StoneRecord, hand_grade: HandGrade?) -> Te
   graded = hand_grade else return line
   Decision { grade, supervisor, at } = graded.latest()
   line.add(" grade={grade} by={supervisor} at={at}")
-  if graded.correction is some(correction) {
+  if graded.regrading is some(regrading) {
     was = graded.assigned
-    line.add(" was={was.grade} was_by={was.supervisor} was_at={was.at} reason={correction.reason}")
+    line.add(" was={was.grade} was_by={was.supervisor} was_at={was.at} reason={regrading.reason}")
   }
 
   line

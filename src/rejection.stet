@@ -26,7 +26,7 @@ pub type Rejection =
   | pending(stones: Int)
   | not_in_review(stone: Int)
   | graded(stone: Int, grade: Name)
-  | corrected(stone: Int)
+  | regraded(stone: Int)
   | unassigned(stone: Int)
   | outside(stone: Int, possible: List<Name>)
 
@@ -59,7 +59,7 @@ pub fn Rejection.reply(self) -> Text {
       "ERR pending the review tray has {stones.with_noun("stone", "stones")} left to assign"
     :not_in_review(stone) => "ERR stone the review tray has no stone {stone}"
     :graded(stone, grade) => "ERR graded stone {stone} is already in {grade}"
-    :corrected(stone) => "ERR graded stone {stone} has already been corrected"
+    :regraded(stone) => "ERR graded stone {stone} has already been corrected"
     :unassigned(stone) => "ERR pending stone {stone} hasn't been assigned a grade"
     :outside(stone, possible) => "ERR outside stone {stone} could only be {possible.join(",")}"
   }

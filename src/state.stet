@@ -6,7 +6,7 @@ import server/saved_state
 import server/store
 import ./account { Account, Closing }
 import ./grading { Boundaries }
-import ./hand_grading { Correction, Decision, HandGrade }
+import ./hand_grading { Regrading, Decision, HandGrade }
 import ./hopper { Hopper }
 import ./machine { Machine, StoneRecord }
 import ./parcel { NewReason, Parcel, SignOff }
@@ -224,13 +224,13 @@ pub fn State.regrade(
   stone = @review_stone(id, number)
   graded = @hand_grade(id, number) else fail Rejection.unassigned(number)
   if graded.parcel != id { panic("a hand grade is saved under its own parcel") }
-  if graded.correction is not none { fail Rejection.corrected(number) }
+  if graded.regrading is not none { fail Rejection.regraded(number) }
   was = graded.assigned.grade
   if grade == was { fail Rejection.graded(number, grade) }
   hand_grading.check_possible(parcel.boundaries, grade, stone)
 
-  correction = Correction { decision: Decision { grade, supervisor: by.name, at: now }, reason }
-  @hand_grades.put((id, number), HandGrade { ..graded, correction })
+  regrading = Regrading { decision: Decision { grade, supervisor: by.name, at: now }, reason }
+  @hand_grades.put((id, number), HandGrade { ..graded, regrading })
   @hand_totals.put((id, was), @hand_total(id, was).minus(graded.tally()))
   @hand_totals.put((id, grade), @hand_total(id, grade).plus(graded.tally()))
 }

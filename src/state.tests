@@ -312,30 +312,30 @@ test "an assignment can't be replaced or removed" {
   expect verdict(assigned(), state => state.hand_grades.remove(("P3", 3))) == decision_rule
 }
 
-fn State.correct_to(edit self, grade: Name) {
+fn State.regrade_to(edit self, grade: Name) {
   graded = @hand_grade("P3", 3) else panic("it has been assigned")
-  correction = Correction { decision: decision(grade), reason: "why" }
-  @put_hand_grade(3, HandGrade { ..graded, correction })
+  regrading = Regrading { decision: decision(grade), reason: "why" }
+  @put_hand_grade(3, HandGrade { ..graded, regrading })
 }
 
-fn corrected() -> State {
+fn regraded() -> State {
   var state = assigned()
-  state.correct_to("tinted")
+  state.regrade_to("tinted")
   state
 }
 
-test "a correction has to be to a possible grade, and can't hide an impossible assignment" {
-  expect verdict(assigned(), state => state.correct_to("tinted")) == "allowed"
-  expect verdict(assigned(), state => state.correct_to("small")) == possible_rule
+test "a regrading has to be to a possible grade, and can't hide an impossible assignment" {
+  expect verdict(assigned(), state => state.regrade_to("tinted")) == "allowed"
+  expect verdict(assigned(), state => state.regrade_to("small")) == possible_rule
   expect decision_rule == verdict(pending(), state => {
     state.grade_as("small")
-    state.correct_to("white")
+    state.regrade_to("white")
   })
 }
 
-test "a correction can't be replaced or removed" {
-  expect verdict(corrected(), state => state.correct_to("white")) == decision_rule
-  expect verdict(corrected(), state => state.grade_as("white")) == decision_rule
+test "a regrading can't be replaced or removed" {
+  expect verdict(regraded(), state => state.regrade_to("white")) == decision_rule
+  expect verdict(regraded(), state => state.grade_as("white")) == decision_rule
 }
 
 test "a stone can't be counted for another parcel, or at another weight" {
@@ -358,7 +358,7 @@ test "a total moves with its stones, and not otherwise" {
   }
 
   expect totals_rule == verdict(assigned(), state => {
-    state.correct_to("tinted")
+    state.regrade_to("tinted")
     state.hand_totals.put(("P3", "white"), white_stone.tally())
   })
 }
@@ -375,11 +375,11 @@ test "an account can't be closed with a stone pending, or before the release" {
   expect verdict(sorted(), state => state.close_as("neo", "P2")) == rule
 }
 
-test "a closed account can't be corrected, reopened or closed by someone else" {
+test "a closed account can't be regraded, reopened or closed by someone else" {
   var closed = assigned()
   closed.close_as("neo")
   rule = "a closed account never changes"
-  expect verdict(closed, state => state.correct_to("tinted")) == rule
+  expect verdict(closed, state => state.regrade_to("tinted")) == rule
   expect verdict(closed, state => state.closings.remove("P3")) == rule
   expect verdict(closed, state => state.close_as("mpho")) == rule
 }

@@ -100,7 +100,7 @@ fn starts_fresh(before: State, after: State) -> Bool {
 fn stays_until_released(before: State, after: State) -> Bool {
   was = before.machine.parcel else return true
   if after.machine.parcel is some(now) {
-    return is_same_parcel(was, now) and (has_same_label(was, now) or corrects_label(was, now))
+    return is_same_parcel(was, now) and (has_same_label(was, now) or relabels_once(was, now))
   }
 
   left = after.released.get(was.id) else return false
@@ -121,7 +121,7 @@ fn has_same_label(was: Parcel, now: Parcel) -> Bool {
 
 // It's the label's only correction, it keeps the first figures, and the tolerance follows the
 // count.
-fn corrects_label(was: Parcel, now: Parcel) -> Bool {
+fn relabels_once(was: Parcel, now: Parcel) -> Bool {
   was.relabeling is none
     and now.relabeling?.was == was.label
     and now.label.stones >= 1
@@ -222,12 +222,12 @@ fn grades_only_as_possible(before: State, after: State) -> Bool {
   })
 }
 
-// A change adds one decision about a stone: its assignment, or else its only correction.
+// A change adds one decision about a stone: its assignment, or else its only regrading.
 fn keeps_decisions(before: State, after: State) -> Bool {
   after.hand_grades.all_changes(before.hand_grades, (_, old_row, new_row) => {
     now = new_row else return false
-    was = old_row else return now.correction is none
-    was == HandGrade { ..now, correction: none }
+    was = old_row else return now.regrading is none
+    was == HandGrade { ..now, regrading: none }
   })
 }
 

@@ -2,7 +2,7 @@
 import server/scenarios { start }
 import ../main { with_saved_data }
 import ./client { listed, log_in, neo_token, send, without_times }
-import ./hand_grading { finish_account }
+import ./hand_grading { finish_account, regraded_account, regraded_stone_3 }
 import ./relabeling { end_after_needless_signature, relabel_and_release }
 
 with scenarios
@@ -69,5 +69,19 @@ test "an earlier build's signature from before a relabeling reads was_signed, an
     expect listed("REPORT Q")[6..].map(without_times).join("\n") == end_after_needless_signature
     expect send("sorter", "RELEASE K") == "OK status=released"
     expect listed("REPORT K")[8].ends_with(" reason=one shortLOGIN {neo_token}")
+  })
+}
+
+// The records of the last build in which a HandGrade's `regrading` had its old name. It assigned
+// GB-001's review stone, and regraded it.
+const regraded_data = embed "../../test/regraded_data/"
+
+test "a stone that an earlier build regraded keeps both decisions, and can't be regraded again" {
+  with_saved_data(regraded_data, () => {
+    log_in("neo")
+    expect send("neo", "REGRADE GB-001 white 3 I disagree")
+      == "ERR graded stone 3 has already been corrected"
+    expect listed("REVIEW GB-001").map(without_times) == [regraded_stone_3]
+    expect listed("ACCOUNT GB-001").join("\n") == regraded_account
   })
 }

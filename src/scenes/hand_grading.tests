@@ -179,10 +179,10 @@ test "stones are assigned all together or not at all, while another parcel is in
 
 // ## Regrading
 
-const corrected_stone_3 = "{stone_3} could=white,tinted grade=tinted by=mpho at=TIME"
+pub const regraded_stone_3 = "{stone_3} could=white,tinted grade=tinted by=mpho at=TIME"
   + " was=white was_by=neo was_at=TIME reason=yellow under the lamp"
 
-const corrected_account = """
+pub const regraded_account = """
   grade small stones=1 carats=0.4266 hand=0
   grade white stones=0 carats=0.0000 hand=0
   grade tinted stones=3 carats=1.9745 hand=1
@@ -190,7 +190,7 @@ const corrected_account = """
   total stones=4 carats=2.4011
   """
 
-fn correct_stone_3() {
+fn regrade_stone_3() {
   log_in("mpho")
   expect_refusals("mpho", [
     ("REGRADE GB-001 white 3 agreed", "graded"),
@@ -203,15 +203,15 @@ fn correct_stone_3() {
     ("REGRADE GB-001 small 3 I disagree", "graded"),
   ])
   expect send("neo", "ASSIGN GB-001 white 3") == "ERR graded stone 3 is already in tinted"
-  expect listed("REVIEW GB-001").map(without_times) == [corrected_stone_3]
-  expect listed("ACCOUNT GB-001").join("\n") == corrected_account
+  expect listed("REVIEW GB-001").map(without_times) == [regraded_stone_3]
+  expect listed("ACCOUNT GB-001").join("\n") == regraded_account
 }
 
-test "a stone is corrected once, and both decisions stay on record with their own times" {
+test "a stone is regraded once, and both decisions stay on record with their own times" {
   with_released_parcel(() => {
     assign_stone_3()
     assigned_at = field(listed("REVIEW GB-001")[0], "at")
-    correct_stone_3()
+    regrade_stone_3()
     line = listed("REVIEW GB-001")[0]
     expect field(line, "was_at") == assigned_at and field(line, "at") > assigned_at
   })
@@ -237,7 +237,7 @@ pub fn finish_account() {
   at_release = sorting_replies()
   try_faulty_requests()
   assign_stone_3()
-  correct_stone_3()
+  regrade_stone_3()
   expect send("neo", "CLOSE GB-001") == "OK account=closed"
   review = send("reader", "REVIEW GB-001")
 
@@ -256,7 +256,7 @@ pub fn finish_account() {
   expect sorting_replies() == at_release
   expect without_times(send("reader", "ACCOUNT GB-001")) == """
     OK lines=6 status=released parcel=GB-001 sorted=4
-    {corrected_account}
+    {regraded_account}
     closed by=neo at=TIME
     """
 }
@@ -339,7 +339,7 @@ test "when two supervisors grade and close at once, each decision is made once" 
       and replies[first][1].starts_with("ERR ")
     expect replies[1 - closer][2].starts_with("ERR closed ")
 
-    // The other's correction counts unless it came after the closing.
+    // The other's regrading counts unless it came after the closing.
     kept = if replies[1 - first][1].starts_with("ERR closed ") { 4 } else { 3 }
     account = listed("ACCOUNT M")
     expect field(account[first], "hand") == "{kept}"
