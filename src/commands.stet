@@ -68,14 +68,14 @@ pub fn run(
         and was.label != label)
   }
 
-  // Only RELABEL corrects a label, and that's in the name of the supervisor who sent it.
+  // Only RELABEL changes a label, and that's in the name of the supervisor who sent it.
   claim if succeeds and command is :relabel(_, label, reason) {
     supervisor is some(sender)
       and old state.machine.parcel is some(was)
-      and state.machine.parcel is some(corrected)
-      and corrected.label == label
-      and is_tolerance_for(label.stones, corrected.tolerance)
-      and corrected.relabeling == Relabeling {
+      and state.machine.parcel is some(relabeled)
+      and relabeled.label == label
+      and is_tolerance_for(label.stones, relabeled.tolerance)
+      and relabeled.relabeling == Relabeling {
         supervisor: sender.name,
         was: was.label,
         earlier_sign_off: was.sign_off,
@@ -87,9 +87,9 @@ pub fn run(
       or state.machine.parcel?.relabeling == old state.machine.parcel?.relabeling
   }
 
-  // A correction never clears trays that differ from it, whatever was signed for before.
-  claim if succeeds and command is :relabel(_, _, _) and state.machine.parcel is some(corrected) {
-    corrected.may_unlock() == (state.machine.hopper.is_empty() and corrected.matches_label())
+  // A new label never clears trays that differ from it, whatever was signed for before.
+  claim if succeeds and command is :relabel(_, _, _) and state.machine.parcel is some(relabeled) {
+    relabeled.may_unlock() == (state.machine.hopper.is_empty() and relabeled.matches_label())
   }
 
   // Only SIGN adds a signature, and that's in the name of the supervisor who sent it.

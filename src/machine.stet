@@ -17,8 +17,8 @@ pub type Machine {
   // A parcel isn't sorted until its last stone has left the hopper, so none is left for the next.
   claim (@hopper.left.stones > 0) == (@parcel is some(inside) and not inside.is_sorted)
   claim if @parcel is some(inside) { inside.released_at is none }
-  // Nothing displaces a parcel or changes its terms, but for one correction of its label that keeps
-  // the first figures. It leaves only when its trays may unlock.
+  // Nothing displaces a parcel or changes its terms, but for one relabeling that keeps the first
+  // figures. It leaves only when its trays may unlock.
   claim every method {
     if old @parcel is some(was) {
       match @parcel {
@@ -42,8 +42,8 @@ pub type Machine {
         == old @hopper.left.stones + was.trays.sum(tray => tray.stones)
     }
   }
-  // A signature stays as it was recorded, and so do the trays that it's for. If the label is
-  // corrected, it's kept with the first figures.
+  // A signature stays as it was recorded, and so do the trays that it's for. If the parcel is
+  // relabeled, it's kept with the first figures.
   claim every method {
     if old @parcel is some(was) and was.sign_off is not none and @parcel is some(now) {
       now.trays == was.trays

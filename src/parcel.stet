@@ -24,7 +24,7 @@ pub fn has_letter_or_digit(text: Str) -> Bool { text.bytes.any(c => c.is_letter(
 
 pub data SignOff { supervisor: Name, difference: Tally, reason: Reason, at: Moment }
 
-// The correction of a mistyped label. `was` has the figures as first typed.
+// The replacement of a mistyped label, which RELABEL makes. `was` has the figures as first typed.
 pub data Relabeling {
   supervisor: Name,
   was: Tally,
@@ -166,7 +166,7 @@ pub fn Parcel.relabel(edit self, label: Tally, supervisor: Name, reason: NewReas
   @tolerance = tolerance_for(label.stones)
 }
 
-// A label is corrected once, and only to other figures.
+// A parcel is relabeled once, and only with other figures.
 pub fn Parcel.check_new_label(self, label: Tally) {
   if @relabeling is not none { fail Rejection.relabeled }
   if label == @label { fail Rejection.same_label }

@@ -132,7 +132,7 @@ test "a regrading's reason follows a signature's rules" {
   }
 }
 
-test "a corrected label follows OPEN's rules, and its reason follows SIGN's" {
+test "a relabeling's figures follow OPEN's rules, and its reason follows SIGN's" {
   expect refusal("RELABEL P1 4 2.4").starts_with("ERR usage RELABEL ")
   for stones in ["-1", "0", "1", "1.5", "100000", "100001"] {
     for carats in ["-1", "0", "0.0199", "0.02", "1.00001", "40", "40.0001", "4000000", "x"] {

@@ -175,7 +175,7 @@ test "what's on record can't be changed or removed" {
     == "loaded boundaries never change"
 }
 
-// ## Correcting a label
+// ## Relabeling
 
 fn State.relabel_as(edit self, supervisor: Name, label: Tally = one) {
   @machine.relabel("P2", label, supervisor, "why", Moment.epoch())
@@ -191,12 +191,12 @@ fn relabeled(typed: Tally, label: Tally, supervisor: Name = "neo") -> State {
 
 const three: Tally = Tally { stones: 3, weight: 3 * carat }
 
-test "a label's correction has to keep the figures as first typed" {
+test "a relabeling has to keep the figures as first typed" {
   expect verdict(opened(), state => state.relabel_as("neo")) == "allowed"
   expect verdict(opened(), state => { state.machine = relabeled(three, one).machine }) == stay_rule
 }
 
-test "a label's correction can't be removed, replaced or followed by another" {
+test "a relabeling can't be removed, replaced or followed by another" {
   for other in [
     machine_with("P2", one),
     relabeled(two, one, "mpho").machine,
@@ -207,7 +207,7 @@ test "a label's correction can't be removed, replaced or followed by another" {
   }
 }
 
-test "a parcel can't gain a correction as it enters or leaves" {
+test "a parcel can't be relabeled as it enters or leaves" {
   var empty = opened()
   empty.machine = Machine()
   expect verdict(empty, state => { state.machine = relabeled(one, two).machine })
@@ -221,14 +221,14 @@ test "a parcel can't gain a correction as it enters or leaves" {
   })
 }
 
-test "no stone can move along with a label's correction" {
-  expect "correcting a label moves no stone" == verdict(opened(), state => {
+test "no stone can move along with a relabeling" {
+  expect "relabeling moves no stone" == verdict(opened(), state => {
     state.relabel_as("neo")
     state.feed()
   })
 }
 
-test "a label's correction can't lose, replace or add a signature" {
+test "a relabeling can't lose, replace or add a signature" {
   rule = "a signature never changes"
   expect verdict(signed_by("neo"), state => state.relabel_as("neo")) == "allowed"
   for (before, other) in [

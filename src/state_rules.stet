@@ -37,10 +37,8 @@ pub State is saved_state.Stored {
       tx.keeps_rule("a new signature gives a reason", gives_reason(before.machine, after.machine))
     proved require kept_reason
 
-    kept_still = tx.keeps_rule(
-      "correcting a label moves no stone",
-      relabels_in_place(before.machine, after.machine),
-    )
+    kept_still =
+      tx.keeps_rule("relabeling moves no stone", relabels_in_place(before.machine, after.machine))
     proved require kept_still
 
     kept_count =
@@ -86,7 +84,7 @@ pub State is saved_state.Stored {
   }
 }
 
-// A parcel that enters has a name of its own, no signature, no correction and empty trays.
+// A parcel that enters has a name of its own, no signature, no relabeling and empty trays.
 fn starts_fresh(before: State, after: State) -> Bool {
   if before.machine.parcel is not none { return true }
   opened = after.machine.parcel else return true
@@ -119,7 +117,7 @@ fn has_same_label(was: Parcel, now: Parcel) -> Bool {
   now.label == was.label and now.tolerance == was.tolerance and now.relabeling == was.relabeling
 }
 
-// It's the label's only correction, it keeps the first figures, and the tolerance follows the
+// It's the parcel's only relabeling, it keeps the first figures, and the tolerance follows the
 // count.
 fn relabels_once(was: Parcel, now: Parcel) -> Bool {
   was.relabeling is none
@@ -151,7 +149,7 @@ fn is_accounted_for(parcel: Parcel) -> Bool {
     or parcel.sign_off?.difference == Tally { stones, weight }
 }
 
-// When a label is corrected, any signature is kept with the first figures.
+// When a parcel is relabeled, any signature is kept with the first figures.
 fn keeps_signature(before: Machine, after: Machine) -> Bool {
   was = before.parcel else return true
   now = after.parcel else return true

@@ -1,4 +1,4 @@
-// Who may record a difference, grade by hand and close an account.
+// Who may record a difference, relabel a parcel, grade by hand and close an account.
 import addr
 import json
 import settings

@@ -132,7 +132,7 @@ fn ask_in_time(port: net.Port, request: Str) -> List<Text> {
 }
 
 // Every stone weighs 0.02 ct, which is where `light` meets the 63 other grades. The label is
-// mistyped, and has to be corrected.
+// mistyped, so the parcel has to be relabeled.
 fn release_review_parcel(port: net.Port) {
   heavy = List.filled_by(63, at => {
     "{at.zero_pad(32)}:0.02-100:{at * 1_000 / 63}-{(at + 1) * 1_000 / 63}"
@@ -165,7 +165,7 @@ fn grade_by_hand(port: net.Port) {
 }
 
 fn check_closed_account(lines: [Text]) {
-  if number(lines[0], "hand") != stones - 1 { panic("the correction isn't in the account") }
+  if number(lines[0], "hand") != stones - 1 { panic("the regrading isn't in the account") }
   var count = 0, weight: Carats = 0
   for line in lines[..64] {
     count += number(line, "stones")

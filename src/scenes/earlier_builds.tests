@@ -30,7 +30,7 @@ test "a signature that was saved with a blank reason still reads, and lets its p
   })
 }
 
-test "a signature that was saved with a blank reason outlasts its label's correction" {
+test "a signature that was saved with a blank reason outlasts a relabeling" {
   with_saved_data(blank_reason_data, () => {
     log_in("neo")
     signature = listed("REPORT P")[6]
@@ -50,7 +50,7 @@ test "a parcel that an earlier build released can be graded and closed" {
   })
 }
 
-// The records of the last build that couldn't correct a label, which opened GB-001 and held it.
+// The records of the last build that had no RELABEL, which opened GB-001 and held it.
 const held_data = embed "../../test/held_data/"
 
 test "a parcel that an earlier build opened can be relabeled" {

@@ -9,7 +9,7 @@ import ./setups {
 
 with scenarios
 
-test "a faulty correction gets the first refusal that applies, and changes nothing" {
+test "a faulty relabeling gets the first refusal that applies, and changes nothing" {
   with_held_parcel(() => {
     report = send("reader", "REPORT GB-001")
     expect report.starts_with("OK lines=8 status=held ")
@@ -33,7 +33,7 @@ test "a faulty correction gets the first refusal that applies, and changes nothi
   })
 }
 
-const correct_label = "RELABEL GB-001 4 2.4 copied from the wrong packet"
+const relabel_to_match = "RELABEL GB-001 4 2.4 copied from the wrong packet"
 
 const relabeled_report = """
   tray small stones=1 carats=0.4266
@@ -51,11 +51,11 @@ fn stone_replies() -> List<Text> {
   ["POLL", "REVIEW", "ACCOUNT"].map(request => send("reader", "{request} GB-001"))
 }
 
-// Takes the held GB-001 through a correction and a crash, to its release.
+// Takes the held GB-001 through a relabeling and a crash, to its release.
 pub fn relabel_and_release() {
   while_held = stone_replies()
   log_in("mpho")
-  expect send("mpho", correct_label) == "OK status=reconciled"
+  expect send("mpho", relabel_to_match) == "OK status=reconciled"
   expect stone_replies() == while_held.map(reply => reply.replace("=held ", "=reconciled "))
   report = send("reader", "REPORT GB-001")
   expect without_times(report)
@@ -65,7 +65,7 @@ pub fn relabel_and_release() {
   for name in ["neo", "reader"] { scenarios.close(name) }
   start([])
   log_in("neo")
-  expect_refusals("neo", [(correct_label, "label"), ("RELABEL GB-001 5 3 back again", "label")])
+  expect_refusals("neo", [(relabel_to_match, "label"), ("RELABEL GB-001 5 3 back again", "label")])
   expect send("reader", "REPORT GB-001") == report
   expect send("neo", "RELEASE GB-001") == "OK status=released"
   lines = listed("REPORT GB-001")
@@ -73,11 +73,11 @@ pub fn relabel_and_release() {
   expect lines[9..].map(without_times) == ["released at=TIME"]
 }
 
-test "a label is corrected once, and its first figures outlast a crash and the release" {
+test "a parcel is relabeled once, and its first figures outlast a crash and the release" {
   with_held_parcel(relabel_and_release)
 }
 
-test "the tolerance and the difference to sign for follow the corrected label" {
+test "the tolerance and the difference to sign for follow the new label" {
   with_sorted("GB-002 standard 400 24 inside=4,2.4 seed=228", () => {
     expect listed("REPORT GB-002").has("difference stones=-396 carats=-21.5989 tolerance=0.0500")
     expect send("neo", "RELABEL GB-002 4 2.42 stuck key") == "OK status=held"
@@ -98,7 +98,7 @@ test "the tolerance and the difference to sign for follow the corrected label" {
   })
 }
 
-test "a reconciled parcel is held if its corrected label differs from the trays" {
+test "a reconciled parcel is held if its new label differs from the trays" {
   with_sorted("GB-003 standard 4 2.4 seed=228", () => {
     expect send("neo", "STATUS").starts_with("OK status=reconciled ")
     expect send("neo", "RELABEL GB-003 5 2.4 the packet says five") == "OK status=held"
@@ -122,8 +122,8 @@ test "a released parcel can't be relabeled, and nor is the one inside in its pla
   with_released_parcel(() => {
     sort("P2 {one_short}")
     reports = (listed("REPORT GB-001"), listed("REPORT P2"))
-    expect_refusals("sorter", [(correct_label, "denied")])
-    expect_refusals("neo", [("RELABEL GB-001 5 3 slip", "label"), (correct_label, "released")])
+    expect_refusals("sorter", [(relabel_to_match, "denied")])
+    expect_refusals("neo", [("RELABEL GB-001 5 3 slip", "label"), (relabel_to_match, "released")])
     expect (listed("REPORT GB-001"), listed("REPORT P2")) == reports
 
     expect send("neo", "RELABEL P2 4 2.4 slip") == "OK status=reconciled"
@@ -153,7 +153,7 @@ test "a parcel that was signed for by mistake can reconcile, and its signature s
   })
 }
 
-test "a signature for the first label doesn't cover a difference from the corrected one" {
+test "a signature for the first label doesn't cover a difference from the new one" {
   with_held_parcel(() => {
     log_in("mpho")
     expect send("neo", sign_for_shortage) == "OK status=signed"
@@ -187,7 +187,7 @@ pub const end_after_needless_signature = """
   released at=TIME
   """
 
-test "a signature from before a correction doesn't read like a loss" {
+test "a signature from before a relabeling doesn't read like a loss" {
   with_held_parcel(() => {
     for request in [
       "SIGN GB-001 -1 -0.5989 one short",
@@ -202,7 +202,7 @@ test "a signature from before a correction doesn't read like a loss" {
   })
 }
 
-test "a parcel that's held again after a correction has no signed line until it's signed for" {
+test "a parcel that's held again after a relabeling has no signed line until it's signed for" {
   with_held_parcel(() => {
     expect send("neo", "SIGN GB-001 -1 -0.5989 one short") == "OK status=signed"
     expect send("neo", "RELABEL GB-001 6 3.6 six") == "OK status=held"
@@ -253,7 +253,7 @@ test "a report keeps every signature, and has a signed line just for the differe
 
 // ## Races and faults
 
-test "when two supervisors relabel at once during sorting, just one correction is made" {
+test "when two supervisors relabel at once during sorting, just one relabeling is made" {
   with_machine(() => {
     names: List<Text> = ["neo", "mpho"]
     for name in names { log_in(name) }
@@ -263,7 +263,7 @@ test "when two supervisors relabel at once during sorting, just one correction i
       tasks.map_index(2, at => send(names[at], "RELABEL P1 4 2.400{at} slip"))
     })
 
-    winner = replies.find("OK status=sorting") else panic("one of them should correct it")
+    winner = replies.find("OK status=sorting") else panic("one of them should relabel it")
     expect replies[1 - winner].starts_with("ERR label ")
     wait(20s)
     expect send("reader", "POLL P1") == stones_of_seed_228
@@ -274,7 +274,7 @@ test "when two supervisors relabel at once during sorting, just one correction i
   })
 }
 
-test "when a correction races a release, the parcel is either held or leaves as it was" {
+test "when a relabeling races a release, the parcel is either held or leaves as it was" {
   with_sorted("P1 standard 4 2.4 seed=228", () => {
     requests: List<(Text, Text)> = [("neo", "RELABEL P1 5 2.4 slip"), ("sorter", "RELEASE P1")]
     replies =
@@ -290,16 +290,16 @@ test "when a correction races a release, the parcel is either held or leaves as 
   })
 }
 
-test "whatever fails, an answered correction stays, and one that's sent again isn't made twice" {
+test "whatever fails, an answered relabeling stays, and one that's sent again isn't made twice" {
   set_time_limit(120s)
   with_held_parcel(() => {
     log_in("mpho")
-    reply = simulate(() => send("mpho", correct_label))
+    reply = simulate(() => send("mpho", relabel_to_match))
 
     // A request that got no reply may still be on its way to the disk.
     wait(10s)
     expect send("retry", "LOGIN {mpho_token}") == "OK supervisor=mpho"
-    retry = send("retry", correct_label)
+    retry = send("retry", relabel_to_match)
     expect retry.starts_with("ERR label ") or (retry == "OK status=reconciled" and reply != retry)
     expect listed("REPORT GB-001").map(without_times).join("\n") == relabeled_report
   })
