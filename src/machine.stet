@@ -3,9 +3,10 @@ import server/store
 import ./grading { Boundaries, surely_belongs }
 import ./hopper { Hopper }
 import ./inspection { Inspected }
-import ./parcel { is_tolerance_for, NewReason, Parcel, SignOff }
+import ./parcel { is_tolerance_for, Parcel, SignOff }
 import ./rejection { Rejection }
 import ./units { could_be, Name, Tally }
+import ./reasons
 
 // What became of one stone. A parcel's stones are numbered from 1.
 pub data StoneRecord { number: Int, tray: Name, inspected: Inspected }
@@ -170,7 +171,7 @@ pub fn Machine.relabel(
   id: Name,
   label: Tally,
   supervisor: Name,
-  reason: NewReason,
+  reason: reasons.NewReason,
   now: Moment,
 ) {
   var parcel = @parcel_named(id)

@@ -5,6 +5,7 @@ import ./grading { Boundaries, surely_belongs }
 import ./inspection { Inspected, Misfeed }
 import ./rejection { Rejection }
 import ./units { carat, Name, Tally, Weight }
+import ./reasons
 
 pub type Status =
   | sorting     // There are stones in the hopper.
@@ -13,23 +14,14 @@ pub type Status =
   | signed      // They don't, and a supervisor has recorded the difference.
   | released    // The trays have been unlocked, and the parcel has left the machine.
 
-// Any reason that may be on record. Some old ones have no letter or digit.
-pub type Reason = Text
-  where 1 <= it.size <= 500 and not it.char_list().any(c => c.is_unsafe_to_print())
-
-// A reason that a supervisor may sign with.
-pub type NewReason = Reason where has_letter_or_digit(it)
-
-pub fn has_letter_or_digit(text: Str) -> Bool { text.bytes.any(c => c.is_letter() or c.is_digit()) }
-
-pub data SignOff { supervisor: Name, difference: Tally, reason: Reason, at: Moment }
+pub data SignOff { supervisor: Name, difference: Tally, reason: reasons.Reason, at: Moment }
 
 // The replacement of a mistyped label, which RELABEL makes. `was` has the figures as first typed.
 pub data Relabeling {
   supervisor: Name,
   was: Tally,
   earlier_sign_off: SignOff?,  // This was for a difference from `was`, so it clears nothing now.
-  reason: NewReason,
+  reason: reasons.NewReason,
   at: Moment,
 }
 
@@ -155,7 +147,13 @@ pub fn Parcel.status(self) -> Status {
   if difference.stones == 0 and difference.weight.abs() <= @tolerance { :reconciled } else { :held }
 }
 
-pub fn Parcel.relabel(edit self, label: Tally, supervisor: Name, reason: NewReason, now: Moment) {
+pub fn Parcel.relabel(
+  edit self,
+  label: Tally,
+  supervisor: Name,
+  reason: reasons.NewReason,
+  now: Moment,
+) {
   require label.stones >= 1
 
   @check_new_label(label)

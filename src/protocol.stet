@@ -1,9 +1,10 @@
 // Parses a line into a request. README.md lists the commands.
 import ./grading { Band, Boundaries, Grade }
 import ./hopper
-import ./parcel { has_letter_or_digit, NewReason }
+import ./parcel
 import ./rejection { Rejection }
 import ./units { Name, Tally, Weight }
+import ./reasons
 
 pub type Request = query(Query) | command(Command) | log_in(token: Text)
 
@@ -19,11 +20,11 @@ pub type Query =
 pub type Command =
   | load(Boundaries)
   | open(Opening)
-  | relabel(parcel: Name, label: Tally, reason: NewReason)
-  | sign(parcel: Name, difference: Tally, reason: NewReason)
+  | relabel(parcel: Name, label: Tally, reason: reasons.NewReason)
+  | sign(parcel: Name, difference: Tally, reason: reasons.NewReason)
   | release(parcel: Name)
   | assign(parcel: Name, grade: Name, stones: Batch)
-  | regrade(parcel: Name, grade: Name, stone: Int, reason: NewReason)
+  | regrade(parcel: Name, grade: Name, stone: Int, reason: reasons.NewReason)
   | close(parcel: Name)
 
 // The numbers of stones that are graded together.
@@ -148,13 +149,14 @@ fn parse_opening(id: Str, boundaries: Str, label: Tally, options: [Str]) -> Open
   opening
 }
 
-fn parse_reason(words: [Str]) -> NewReason {
+fn parse_reason(words: [Str]) -> reasons.NewReason {
   text = words.join(" ")
-  if not has_letter_or_digit(text) {
+  if not reasons.has_letter_or_digit(text) {
     fail Rejection.invalid("a reason needs at least one letter or digit (A-Z, a-z or 0-9)")
   }
 
-  NewReason.of(text) else fail Rejection.invalid("a reason is up to 500 bytes of printable text")
+  reasons.NewReason.of(text)
+    else fail Rejection.invalid("a reason is up to 500 bytes of printable text")
 }
 
 fn parse_batch(words: [Str]) -> Batch {

@@ -9,10 +9,11 @@ import ./grading { Boundaries }
 import ./hand_grading { Regrading, Decision, HandGrade }
 import ./hopper { Hopper }
 import ./machine { Machine, StoneRecord }
-import ./parcel { NewReason, Parcel, SignOff }
+import ./parcel { Parcel, SignOff }
 import ./rejection { Rejection }
 import ./supervisors { Supervisor }
 import ./units { Name, Tally }
+import ./reasons
 
 // `in_review` finds a parcel's review stones without reading its others.
 data StoneIndexes { in_review: store.Index<Name> }
@@ -81,7 +82,7 @@ pub fn State.relabel(
   id: Name,
   by: Supervisor,
   label: Tally,
-  reason: NewReason,
+  reason: reasons.NewReason,
   now: Moment,
 ) {
   // A released parcel's record never changes, but any other refusal comes first.
@@ -98,7 +99,7 @@ pub fn State.sign(
   id: Name,
   by: Supervisor,
   difference: Tally,
-  reason: NewReason,
+  reason: reasons.NewReason,
   now: Moment,
 ) {
   if @released.has(id) { fail Rejection.released }
@@ -216,7 +217,7 @@ pub fn State.regrade(
   by: Supervisor,
   grade: Name,
   number: Int,
-  reason: NewReason,
+  reason: reasons.NewReason,
   now: Moment,
 ) {
   parcel = @parcel_to_grade(id)
