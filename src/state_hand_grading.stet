@@ -1,4 +1,5 @@
-// How hand grades, their totals and the closings of accounts are stored.
+// How hand grades, their totals and the closings of accounts are stored. src/hand_grading.stet says
+// which decisions a stone may get.
 part of state
 
 // ## Terms for claims
@@ -73,8 +74,7 @@ pub fn State.unclosed_after(self, name: Name?, limit: Int) -> List<Name> {
 // ## Deciding and closing
 
 pub fn State.assign(edit self, id: Name, by: Supervisor, grade: Name, numbers: [Int], now: Moment) {
-  parcel = @parcel_to_grade(id)
-  if not parcel.boundaries.has_grade(grade) { fail Rejection.missing(grade) }
+  boundaries = @boundaries_to_grade_by(id, grade)
   assigned = Decision { grade, supervisor: by.name, at: now }
   for done, number in numbers {
     invariant every other: Name, n: Int {
@@ -93,14 +93,9 @@ pub fn State.assign(edit self, id: Name, by: Supervisor, grade: Name, numbers: [
     }
 
     stone = @review_stone(id, number)
-    if @hand_grade(id, number) is some(earlier) {
-      fail Rejection.graded(number, earlier.latest().grade)
-    }
-
-    hand_grading.check_possible(parcel.boundaries, grade, stone)
-    graded = HandGrade { parcel: id, weight: stone.inspected.measured.weight.value, assigned }
-    @hand_grades.insert((id, number), graded)
-    @hand_totals.put((id, grade), @hand_total(id, grade).plus(graded.tally()))
+    earlier = @hand_grade(id, number)
+    graded = hand_grading.assign(id, boundaries, stone, earlier, assigned)
+    @save_hand_grade(number, earlier, graded)
   }
 }
 
@@ -113,33 +108,47 @@ pub fn State.regrade(
   reason: reasons.NewReason,
   now: Moment,
 ) {
-  parcel = @parcel_to_grade(id)
-  if not parcel.boundaries.has_grade(grade) { fail Rejection.missing(grade) }
+  boundaries = @boundaries_to_grade_by(id, grade)
   stone = @review_stone(id, number)
-  graded = @hand_grade(id, number) else fail Rejection.unassigned(number)
-  if graded.parcel != id { panic("a hand grade is saved under its own parcel") }
-  if graded.regrading is not none { fail Rejection.regraded(number) }
-  was = graded.assigned.grade
-  if grade == was { fail Rejection.graded(number, grade) }
-  hand_grading.check_possible(parcel.boundaries, grade, stone)
-
+  earlier = @hand_grade(id, number)
   regrading = Regrading { decision: Decision { grade, supervisor: by.name, at: now }, reason }
-  @hand_grades.put((id, number), HandGrade { ..graded, regrading })
-  @hand_totals.put((id, was), @hand_total(id, was).minus(graded.tally()))
-  @hand_totals.put((id, grade), @hand_total(id, grade).plus(graded.tally()))
+  graded = hand_grading.regrade(boundaries, stone, earlier, regrading)
+  if graded.parcel != id { panic("a hand grade is saved under its own parcel") }
+  @save_hand_grade(number, earlier, graded)
 }
 
 pub fn State.close(edit self, id: Name, by: Supervisor, now: Moment) {
-  _ = @parcel_to_grade(id)
+  @check_gradable(id)
   pending = @pending_count(id)
   if pending != 0 { fail Rejection.pending(pending) }
   @closings.insert(id, Closing { supervisor: by.name, at: now })
 }
 
 // A parcel can be graded by hand from its release until its account is closed.
-fn State.parcel_to_grade(self, id: Name) -> Parcel {
-  parcel = @parcel(id)
-  if not @released.has(id) { fail Rejection.inside }
+fn State.check_gradable(self, id: Name) {
+  if not @released.has(id) {
+    fail if @machine.parcel?.id == id { Rejection.inside } else { Rejection.missing(id) }
+  }
+
   if @closings.has(id) { fail Rejection.closed }
-  parcel
+}
+
+// Returns the parcel's boundaries. Fails unless it can be graded now, and they have this grade.
+fn State.boundaries_to_grade_by(self, id: Name, grade: Name) -> Boundaries {
+  @check_gradable(id)
+  boundaries = @parcel(id).boundaries
+  if not boundaries.has_grade(grade) { fail Rejection.missing(grade) }
+  boundaries
+}
+
+// Saves a stone's hand grade in place of any earlier one, and moves the stone between their totals.
+fn State.save_hand_grade(edit self, number: Int, earlier: HandGrade?, graded: HandGrade) {
+  (id, stone) = (graded.parcel, graded.tally())
+  @hand_grades.put((id, number), graded)
+  if earlier?.latest().grade is some(was) {
+    @hand_totals.put((id, was), @hand_total(id, was).minus(stone))
+  }
+
+  grade = graded.latest().grade
+  @hand_totals.put((id, grade), @hand_total(id, grade).plus(stone))
 }
