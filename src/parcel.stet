@@ -121,10 +121,7 @@ pub fn Parcel.total(self) -> Tally {
 pub fn Parcel.review_tray(self) -> Tally { @trays[@boundaries.grades.size] }
 
 // How much more the trays hold than the label says. A shortage is negative.
-pub fn Parcel.difference(self) -> Tally {
-  total = @total()
-  Tally { stones: total.stones - @label.stones, weight: total.weight - @label.weight }
-}
+pub fn Parcel.difference(self) -> Tally { @total().minus(@label) }
 
 pub spec fn Parcel.matches_label(self) -> Bool {
   @trays.sum(tray => tray.stones) == @label.stones

@@ -115,13 +115,18 @@ fn parse_tally(stones: Str, carats: Str) -> Tally {
 
 // ## Parcels
 
-const parcel_limits = "a parcel has 1 to 100000 stones, of 0.02 to 40 ct each"
+// A parcel may turn out to be empty, but can't be labeled so.
+fn check_label(label: Tally) { check_figures(label, min_stones: 1) }
 
-fn is_label(figures: Tally) -> Bool { figures.stones >= 1 and hopper.can_hold(figures) }
+fn check_figures(figures: Tally, min_stones: Int = 0) {
+  if figures.stones < min_stones or not hopper.can_hold(figures) {
+    fail Rejection.invalid("a parcel has 1 to 100000 stones, of 0.02 to 40 ct each")
+  }
+}
 
 fn parse_label(stones: Str, carats: Str) -> Tally {
   label = parse_tally(stones, carats)
-  if not is_label(label) { fail Rejection.invalid(parcel_limits) }
+  check_label(label)
   label
 }
 
@@ -142,10 +147,9 @@ fn parse_opening(id: Str, boundaries: Str, label: Tally, options: [Str]) -> Open
     }
   }
 
-  if not is_label(label) or not hopper.can_hold(opening.contents) {
-    fail Rejection.invalid(parcel_limits)
-  }
-
+  // These come last, since a faulty name or option is refused ahead of the figures.
+  check_label(label)
+  check_figures(opening.contents)
   opening
 }
 
