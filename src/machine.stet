@@ -174,6 +174,8 @@ pub fn Machine.relabel(
   reason: reasons.NewReason,
   now: Moment,
 ) {
+  proved require @parcel?.relabeling is none and @parcel?.label != label
+
   var parcel = @parcel_named(id)
   parcel.relabel(label, supervisor, reason, now)
   @parcel = parcel

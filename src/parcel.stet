@@ -144,6 +144,14 @@ pub fn Parcel.status(self) -> Status {
   if difference.stones == 0 and difference.weight.abs() <= @tolerance { :reconciled } else { :held }
 }
 
+// ## Relabeling
+
+// A parcel is relabeled once, and only with other figures.
+pub fn Parcel.check_new_label(self, label: Tally) {
+  if @relabeling is not none { fail Rejection.relabeled }
+  if label == @label { fail Rejection.same_label }
+}
+
 pub fn Parcel.relabel(
   edit self,
   label: Tally,
@@ -152,19 +160,12 @@ pub fn Parcel.relabel(
   now: Moment,
 ) {
   require label.stones >= 1
+  proved require @relabeling is none and label != @label and @released_at is none
 
-  @check_new_label(label)
-  if @released_at is not none { fail Rejection.released }
   @relabeling = Relabeling { supervisor, was: @label, earlier_sign_off: @sign_off, reason, at: now }
   @sign_off = none
   @label = label
   @tolerance = tolerance_for(label.stones)
-}
-
-// A parcel is relabeled once, and only with other figures.
-pub fn Parcel.check_new_label(self, label: Tally) {
-  if @relabeling is not none { fail Rejection.relabeled }
-  if label == @label { fail Rejection.same_label }
 }
 
 // ## Releasing

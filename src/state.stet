@@ -85,12 +85,8 @@ pub fn State.relabel(
   reason: reasons.NewReason,
   now: Moment,
 ) {
-  // A released parcel's record never changes, but any other refusal comes first.
-  if @released.get(id) is some(left) {
-    left.check_new_label(label)
-    fail Rejection.released
-  }
-
+  @parcel(id).check_new_label(label)
+  if @released.has(id) { fail Rejection.released }
   @machine.relabel(id, label, by.name, reason, now)
 }
 
