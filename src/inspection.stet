@@ -5,7 +5,10 @@ import ./hopper { Load, Stone }
 import ./instruments { Pass }
 import ./units { carat, could_be, Measurement, Reading, Weight }
 
-// No single stone is this long, as a percentage of a round one of the same weight.
+// No single stone is this long, as a percentage of a round one of the same weight. At one carat,
+// that's 125% of `hopper.one_carat_length`, or 5_962 micrometers, which is the figure in the claims
+// below. One stone of that weight is 5_500 at most, and a pair is over 6_300, even if one of them
+// has ten times the other's weight.
 const double_length_percent = 125
 
 pub data Inspected { measured: Measurement, was_remeasured: Bool }
@@ -39,7 +42,8 @@ pub fn inspect_load(boundaries: Boundaries, load: Load) -> Finding {
   }
 
   // It gets one exactly when its color, and the weights near its rough one, leave no grade certain.
-  // So the balance's reading has no say.
+  // So the balance's reading has no say. "Near" is within 20 + 2 * 17 = 54 steps of 0.0001 ct: the
+  // load cell's uncertainty, and twice a quick pass's, as `could_be_borderline` explains.
   claim if result is :single(Inspected { was_remeasured, .. }) {
     any instruments.rough_weight(weighed_load, _) returned rough {
       any instruments.measure(measured_load, pass, _) returned some(first) {
@@ -61,6 +65,10 @@ pub fn inspect_load(boundaries: Boundaries, load: Load) -> Finding {
     pairs_are_long(load.stones[0], load.stones[1])
   }
 
+  // The load cell needs a stream of its own. If it drew from `rng`, it would shift the draws of
+  // both passes, and change the readings that every seed gives. If it repeated `rng`'s draws, its
+  // error would be tied to the balance's, and choosing second passes by it could make the total
+  // drift.
   var rng = random.new(load.noise_seed), chute_rng = random.stream(load.noise_seed, 1)
   rough = instruments.rough_weight(load, edit chute_rng)
   inspect(
@@ -101,6 +109,7 @@ fn could_be_borderline(boundaries: Boundaries, rough: Reading, color: Reading) -
 // Two stones cast a longer shadow than one stone of their total weight. A stone's weight goes with
 // the cube of its length.
 fn is_double(shadow: Int, weight: Weight) -> Bool {
+  // 5_962 is `longest_carat`: 4_770 * 125 / 100, rounded down.
   claim result == (cube(shadow) * carat > cube(5_962) * weight)
 
   longest_carat = hopper.one_carat_length * double_length_percent / 100
@@ -109,7 +118,8 @@ fn is_double(shadow: Int, weight: Weight) -> Bool {
 
 spec fn cube(length: Int) -> Int { length * length * length }
 
-// Whether these look like two stones, even if a quick pass weighs them as high as it can.
+// Whether these look like two stones, even if a quick pass weighs them as high as it can, which is
+// 17 over (`instruments.max_quick_uncertainty`).
 spec fn is_long_pair(a: Stone, b: Stone) -> Bool {
   cube(a.length + b.length) * carat > cube(5_962) * (a.weight + b.weight + 17)
 }
@@ -119,6 +129,7 @@ proof fn pairs_are_long(a: Stone, b: Stone) {
   claim is_long_pair(a, b)
 
   // Neither stone is over 8/3 as long as the other, and the shadow is shortest at that ratio.
+  // That's just above the cube root of 10, times 5.5 / 4.5 for the longest and shortest shapes.
   cubes_keep_order(3 * a.length, 8 * b.length)
   cubes_keep_order(3 * b.length, 8 * a.length)
 }

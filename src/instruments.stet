@@ -11,10 +11,11 @@ pub table Pass | swings: Int | max_spread: Weight | color_uncertainty: Size {
   careful      | 2           | 6                  | 3
 }
 
-// A quick pass's weight is never less certain than this.
-pub const max_quick_uncertainty = 17
+// A quick pass's weight is never less certain than this. The balance reads the middle of its
+// samples, so it can be off by half of their spread, rounded up, and by the noise in one.
+pub const max_quick_uncertainty = (Pass.quick.max_spread + 1) / 2 + balance.noise
 
-const rough_uncertainty = 20
+const rough_uncertainty = 20  // The load cell is within 0.002 ct.
 
 const samples_per_weighing = 48  // The balance gives up after this many.
 const damping = 0.7              // The part of its swing that the pan keeps from sample to sample.
@@ -37,7 +38,8 @@ pub fn rough_weight(load: Load, edit rng: random.Rng) -> Reading {
 
 // Returns none if the balance doesn't settle.
 pub fn measure(load: Load, pass: Pass, edit rng: random.Rng) -> Measurement? {
-  // The truth is within each reading's uncertainty, and that's small.
+  // The truth is within each reading's uncertainty, and that's small. A weight's is half of the
+  // pass's `max_spread` plus `balance.noise`, which is 30 / 2 + 2 = 17, or 6 / 2 + 2 = 5.
   claim if result is some(Measurement { weight, color }) {
     could_be(weight, load.stones.sum(stone => stone.weight))
       and (load.stones.size != 1 or could_be(color, load.stones[0].color))
