@@ -6,82 +6,47 @@ part of state
 pub State is saved_state.Stored {
   // This runs after every change, and nothing is saved if a rule is broken.
   fn rules(before: State, after: State, edit tx: saved_state.Tx) {
-    boundaries_are_fixed = after.boundaries.all_old_rows(before.boundaries, _ => false)
-    kept_boundaries = tx.keeps_rule("loaded boundaries never change", boundaries_are_fixed)
-    proved require kept_boundaries
-
-    stones_are_fixed = after.stones.all_old_rows(before.stones, _ => false)
-    kept_stones = tx.keeps_rule("a stone's record never changes", stones_are_fixed)
-    proved require kept_stones
-
-    released_are_fixed = after.released.all_old_rows(before.released, _ => false)
-    kept_released = tx.keeps_rule("a released parcel's report never changes", released_are_fixed)
-    proved require kept_released
-
-    kept_entry = tx.keeps_rule("a parcel starts fresh", starts_fresh(before, after))
-    proved require kept_entry
-
-    kept_stay =
-      tx.keeps_rule("a parcel stays until it's released", stays_until_released(before, after))
-    proved require kept_stay
-
-    kept_exit =
-      tx.keeps_rule("only a cleared parcel is released", releases_only_cleared(before, after))
-    proved require kept_exit
-
-    kept_signature =
-      tx.keeps_rule("a signature never changes", keeps_signature(before.machine, after.machine))
-    proved require kept_signature
-
-    kept_reason =
-      tx.keeps_rule("a new signature gives a reason", gives_reason(before.machine, after.machine))
-    proved require kept_reason
-
-    kept_still =
-      tx.keeps_rule("relabeling moves no stone", relabels_in_place(before.machine, after.machine))
-    proved require kept_still
-
-    kept_count =
-      tx.keeps_rule("no stone appears or disappears", keeps_count(before.machine, after.machine))
-    proved require kept_count
-
-    kept_trays = tx.keeps_rule(
-      "each tray gains just the stones that are recorded for it",
-      trays_match_records(before, after),
+    // What's on record. These rules stay here, since a function needs a `proved require` of its own
+    // to pass its helpers' on to each change.
+    boundaries_are_fixed = tx.keeps_rule(
+      "loaded boundaries never change",
+      after.boundaries.all_old_rows(before.boundaries, _ => false),
     )
-    proved require kept_trays
+    proved require boundaries_are_fixed
 
-    kept_possible = tx.keeps_rule(
-      "only a released parcel's review stone gets a hand grade, and only a possible one",
-      grades_only_as_possible(before, after),
+    stones_are_fixed = tx.keeps_rule(
+      "a stone's record never changes",
+      after.stones.all_old_rows(before.stones, _ => false),
     )
-    proved require kept_possible
+    proved require stones_are_fixed
 
-    kept_decisions = tx.keeps_rule("no decision is erased", keeps_decisions(before, after))
-    proved require kept_decisions
-
-    kept_copy = tx.keeps_rule(
-      "a hand grade has its stone's parcel and weight",
-      copies_stone_record(before, after),
+    reports_are_fixed = tx.keeps_rule(
+      "a released parcel's report never changes",
+      after.released.all_old_rows(before.released, _ => false),
     )
-    proved require kept_copy
+    proved require reports_are_fixed
 
-    kept_totals = tx.keeps_rule(
-      "each hand grade counts once, toward its latest grade",
-      totals_follow(before, after, tally => tally.stones)
-        and totals_follow(before, after, tally => tally.weight),
-    )
-    proved require kept_totals
-
-    kept_closing = tx.keeps_rule(
-      "only a released parcel with nothing pending is closed",
-      closes_only_finished(before, after),
-    )
-    proved require kept_closing
-
-    kept_closed = tx.keeps_rule("a closed account never changes", keeps_closed(before, after))
-    proved require kept_closed
+    check_parcel_rules(before, after, edit tx)
+    check_signature_rules(before, after, edit tx)
+    check_stone_rules(before, after, edit tx)
+    check_hand_grade_rules(before, after, edit tx)
+    check_closing_rules(before, after, edit tx)
   }
+}
+
+// ## A parcel's way through the machine
+
+fn check_parcel_rules(before: State, after: State, edit tx: saved_state.Tx) {
+  parcel_starts_fresh = tx.keeps_rule("a parcel starts fresh", starts_fresh(before, after))
+  proved require parcel_starts_fresh
+
+  parcel_stays_inside =
+    tx.keeps_rule("a parcel stays until it's released", stays_until_released(before, after))
+  proved require parcel_stays_inside
+
+  parcel_leaves_cleared =
+    tx.keeps_rule("only a cleared parcel is released", releases_only_cleared(before, after))
+  proved require parcel_leaves_cleared
 }
 
 // A parcel that enters has a name of its own, no signature, no relabeling and empty trays.
@@ -126,12 +91,6 @@ fn relabels_once(was: Parcel, now: Parcel) -> Bool {
     and now.tolerance == 100 + 20 * now.label.stones.isqrt()
 }
 
-fn relabels_in_place(before: Machine, after: Machine) -> Bool {
-  was = before.parcel else return true
-  now = after.parcel else return true
-  now.relabeling == was.relabeling or (now.trays == was.trays and after.hopper == before.hopper)
-}
-
 fn releases_only_cleared(before: State, after: State) -> Bool {
   after.released.all_changes(before.released, (id, _, _) => {
     before.machine.parcel is some(was)
@@ -147,6 +106,18 @@ fn is_accounted_for(parcel: Parcel) -> Bool {
   weight = parcel.trays.sum(tray => tray.weight) - parcel.label.weight
   (stones == 0 and weight.abs() <= parcel.tolerance)
     or parcel.sign_off?.difference == Tally { stones, weight }
+}
+
+// ## Signatures
+
+fn check_signature_rules(before: State, after: State, edit tx: saved_state.Tx) {
+  signature_is_fixed =
+    tx.keeps_rule("a signature never changes", keeps_signature(before.machine, after.machine))
+  proved require signature_is_fixed
+
+  signature_has_reason =
+    tx.keeps_rule("a new signature gives a reason", gives_reason(before.machine, after.machine))
+  proved require signature_has_reason
 }
 
 // When a parcel is relabeled, any signature is kept with the first figures.
@@ -165,6 +136,30 @@ fn gives_reason(before: Machine, after: Machine) -> Bool {
   if before.parcel?.sign_off is not none { return true }
   signed = after.parcel?.sign_off else return true
   signed.reason.bytes.any(c => c is 'A'..='Z' | 'a'..='z' | '0'..='9')
+}
+
+// ## Where the stones are
+
+fn check_stone_rules(before: State, after: State, edit tx: saved_state.Tx) {
+  relabeling_moves_no_stone =
+    tx.keeps_rule("relabeling moves no stone", relabels_in_place(before.machine, after.machine))
+  proved require relabeling_moves_no_stone
+
+  stone_count_is_fixed =
+    tx.keeps_rule("no stone appears or disappears", keeps_count(before.machine, after.machine))
+  proved require stone_count_is_fixed
+
+  trays_gain_recorded_stones = tx.keeps_rule(
+    "each tray gains just the stones that are recorded for it",
+    trays_match_records(before, after),
+  )
+  proved require trays_gain_recorded_stones
+}
+
+fn relabels_in_place(before: Machine, after: Machine) -> Bool {
+  was = before.parcel else return true
+  now = after.parcel else return true
+  now.relabeling == was.relabeling or (now.trays == was.trays and after.hopper == before.hopper)
 }
 
 fn keeps_count(before: Machine, after: Machine) -> Bool {
@@ -208,7 +203,31 @@ fn is_named(boundaries: Boundaries, tray: Int, name: Str) -> Bool {
   if boundaries.grades.get(tray) is some(grade) { name == grade.name } else { name == "review" }
 }
 
-// ## Hand grading
+// ## Hand grades
+
+fn check_hand_grade_rules(before: State, after: State, edit tx: saved_state.Tx) {
+  hand_grades_are_possible = tx.keeps_rule(
+    "only a released parcel's review stone gets a hand grade, and only a possible one",
+    grades_only_as_possible(before, after),
+  )
+  proved require hand_grades_are_possible
+
+  no_decision_is_erased = tx.keeps_rule("no decision is erased", keeps_decisions(before, after))
+  proved require no_decision_is_erased
+
+  hand_grades_match_stones = tx.keeps_rule(
+    "a hand grade has its stone's parcel and weight",
+    copies_stone_record(before, after),
+  )
+  proved require hand_grades_match_stones
+
+  hand_grades_count_once = tx.keeps_rule(
+    "each hand grade counts once, toward its latest grade",
+    totals_follow(before, after, tally => tally.stones)
+      and totals_follow(before, after, tally => tally.weight),
+  )
+  proved require hand_grades_count_once
+}
 
 fn grades_only_as_possible(before: State, after: State) -> Bool {
   after.hand_grades.all_changes(before.hand_grades, (key, _, row) => {
@@ -247,6 +266,20 @@ fn totals_follow(before: State, after: State, amount: readonly fn(Tally) -> Int)
     totals_before: before.hand_totals,
     total: tally => amount(tally),
   )
+}
+
+// ## Closing an account
+
+fn check_closing_rules(before: State, after: State, edit tx: saved_state.Tx) {
+  only_finished_accounts_close = tx.keeps_rule(
+    "only a released parcel with nothing pending is closed",
+    closes_only_finished(before, after),
+  )
+  proved require only_finished_accounts_close
+
+  closed_accounts_are_fixed =
+    tx.keeps_rule("a closed account never changes", keeps_closed(before, after))
+  proved require closed_accounts_are_fixed
 }
 
 fn closes_only_finished(before: State, after: State) -> Bool {
