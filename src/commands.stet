@@ -2,15 +2,15 @@
 part command_promises
 
 import ./account { Closing }
-import ./hand_grading { Regrading, Decision }
+import ./hand_grading { Decision, Regrading }
 import ./hopper { Hopper }
 import ./parcel { is_tolerance_for, Relabeling, SignOff }
 import ./protocol { Command }
+import ./reasons { NewReason }
 import ./rejection { Rejection }
 import ./state { State }
 import ./supervisors { Supervisor, Tokens }
 import ./units { Name }
-import ./reasons
 
 // Returns the reply.
 pub fn run(
@@ -88,7 +88,7 @@ pub fn run(
 
 // Returns the supervisor in whose name a reason may go on record, where any caller can read it. The
 // login is checked first, so that nobody else can use a reason to try out tokens.
-fn author_of(reason: reasons.NewReason, supervisor: Supervisor?, tokens: Tokens) -> Supervisor {
+fn author_of(reason: NewReason, supervisor: Supervisor?, tokens: Tokens) -> Supervisor {
   author = supervisor else fail Rejection.denied
   if tokens.appear_in(reason) { fail Rejection.token_in_reason }
   author

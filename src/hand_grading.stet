@@ -3,14 +3,14 @@ import server/store
 import ./grading { Boundaries }
 import ./machine { StoneRecord }
 import ./parcel
+import ./reasons { NewReason }
 import ./rejection { Rejection }
 import ./units { Name, Tally, Weight }
-import ./reasons
 
 pub data Decision { grade: Name, supervisor: Name, at: Moment }
 
 // A second decision about a stone, which REGRADE makes.
-pub data Regrading { decision: Decision, reason: reasons.NewReason }
+pub data Regrading { decision: Decision, reason: NewReason }
 
 // A review stone that has been given a grade. It repeats the stone's parcel and recorded weight,
 // because the rule on totals can only read this row.

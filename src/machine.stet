@@ -4,9 +4,9 @@ import ./grading { Boundaries, surely_belongs }
 import ./hopper { Hopper }
 import ./inspection { Inspected }
 import ./parcel { is_tolerance_for, Parcel, SignOff }
+import ./reasons { NewReason }
 import ./rejection { Rejection }
 import ./units { could_be, Name, Tally }
-import ./reasons
 
 // What became of one stone. A parcel's stones are numbered from 1.
 pub data StoneRecord { number: Int, tray: Name, inspected: Inspected }
@@ -171,7 +171,7 @@ pub fn Machine.relabel(
   id: Name,
   label: Tally,
   supervisor: Name,
-  reason: reasons.NewReason,
+  reason: NewReason,
   now: Moment,
 ) {
   proved require @parcel?.relabeling is none and @parcel?.label != label

@@ -3,9 +3,9 @@
 import server/store
 import ./grading { Boundaries, surely_belongs }
 import ./inspection { Inspected, Misfeed }
+import ./reasons { NewReason, Reason }
 import ./rejection { Rejection }
 import ./units { carat, Name, Tally, Weight }
-import ./reasons
 
 pub type Status =
   | sorting     // There are stones in the hopper.
@@ -14,14 +14,14 @@ pub type Status =
   | signed      // They don't, and a supervisor has recorded the difference.
   | released    // The trays have been unlocked, and the parcel has left the machine.
 
-pub data SignOff { supervisor: Name, difference: Tally, reason: reasons.Reason, at: Moment }
+pub data SignOff { supervisor: Name, difference: Tally, reason: Reason, at: Moment }
 
 // The replacement of a mistyped label, which RELABEL makes. `was` has the figures as first typed.
 pub data Relabeling {
   supervisor: Name,
   was: Tally,
   earlier_sign_off: SignOff?,  // This was for a difference from `was`, so it clears nothing now.
-  reason: reasons.NewReason,
+  reason: NewReason,
   at: Moment,
 }
 
@@ -152,13 +152,7 @@ pub fn Parcel.check_new_label(self, label: Tally) {
   if label == @label { fail Rejection.same_label }
 }
 
-pub fn Parcel.relabel(
-  edit self,
-  label: Tally,
-  supervisor: Name,
-  reason: reasons.NewReason,
-  now: Moment,
-) {
+pub fn Parcel.relabel(edit self, label: Tally, supervisor: Name, reason: NewReason, now: Moment) {
   require label.stones >= 1
   proved require @relabeling is none and label != @label and @released_at is none
 

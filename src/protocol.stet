@@ -2,9 +2,9 @@
 import ./grading { Band, Boundaries, Grade }
 import ./hopper
 import ./parcel
+import ./reasons { has_letter_or_digit, NewReason }
 import ./rejection { Rejection }
 import ./units { Name, Tally, Weight }
-import ./reasons
 
 pub type Request = query(Query) | command(Command) | log_in(token: Text)
 
@@ -20,11 +20,11 @@ pub type Query =
 pub type Command =
   | load(Boundaries)
   | open(Opening)
-  | relabel(parcel: Name, label: Tally, reason: reasons.NewReason)
-  | sign(parcel: Name, difference: Tally, reason: reasons.NewReason)
+  | relabel(parcel: Name, label: Tally, reason: NewReason)
+  | sign(parcel: Name, difference: Tally, reason: NewReason)
   | release(parcel: Name)
   | assign(parcel: Name, grade: Name, stones: Batch)
-  | regrade(parcel: Name, grade: Name, stone: Int, reason: reasons.NewReason)
+  | regrade(parcel: Name, grade: Name, stone: Int, reason: NewReason)
   | close(parcel: Name)
 
 // The numbers of stones that are graded together.
@@ -153,14 +153,13 @@ fn parse_opening(id: Str, boundaries: Str, label: Tally, options: [Str]) -> Open
   opening
 }
 
-fn parse_reason(words: [Str]) -> reasons.NewReason {
+fn parse_reason(words: [Str]) -> NewReason {
   text = words.join(" ")
-  if not reasons.has_letter_or_digit(text) {
+  if not has_letter_or_digit(text) {
     fail Rejection.invalid("a reason needs at least one letter or digit (A-Z, a-z or 0-9)")
   }
 
-  reasons.NewReason.of(text)
-    else fail Rejection.invalid("a reason is up to 500 bytes of printable text")
+  NewReason.of(text) else fail Rejection.invalid("a reason is up to 500 bytes of printable text")
 }
 
 fn parse_batch(words: [Str]) -> Batch {

@@ -6,14 +6,14 @@ import server/saved_state
 import server/store
 import ./account { Account, Closing }
 import ./grading { Boundaries }
-import ./hand_grading { Regrading, Decision, HandGrade }
+import ./hand_grading { Decision, HandGrade, Regrading }
 import ./hopper { Hopper }
 import ./machine { Machine, StoneRecord }
 import ./parcel { Parcel, SignOff }
+import ./reasons { NewReason }
 import ./rejection { Rejection }
 import ./supervisors { Supervisor }
 import ./units { Name, Tally }
-import ./reasons
 
 // `in_review` finds a parcel's review stones without reading its others.
 data StoneIndexes { in_review: store.Index<Name> }
@@ -82,7 +82,7 @@ pub fn State.relabel(
   id: Name,
   by: Supervisor,
   label: Tally,
-  reason: reasons.NewReason,
+  reason: NewReason,
   now: Moment,
 ) {
   @parcel(id).check_new_label(label)
@@ -95,7 +95,7 @@ pub fn State.sign(
   id: Name,
   by: Supervisor,
   difference: Tally,
-  reason: reasons.NewReason,
+  reason: NewReason,
   now: Moment,
 ) {
   if @released.has(id) { fail Rejection.released }

@@ -1,9 +1,9 @@
 // These tests break each rule in `State.rules` on purpose, which the commands never do.
 import ./inspection { Inspected }
 import ./parcel
+import ./reasons { Reason }
 import ./samples { measured, standard }
 import ./units { carat }
-import ./reasons
 
 const two: Tally = Tally { stones: 2, weight: 2 * carat }
 const one: Tally = Tally { stones: 1, weight: carat }
@@ -31,7 +31,7 @@ fn emptied() -> State {
   state
 }
 
-fn State.sign_as(edit self, supervisor: Name, reason: reasons.Reason = "why") {
+fn State.sign_as(edit self, supervisor: Name, reason: Reason = "why") {
   difference = @parcel("P2").difference()
   @machine.sign("P2", SignOff { supervisor, difference, reason, at: Moment.epoch() })
 }

@@ -105,7 +105,7 @@ pub fn State.regrade(
   by: Supervisor,
   grade: Name,
   number: Int,
-  reason: reasons.NewReason,
+  reason: NewReason,
   now: Moment,
 ) {
   boundaries = @boundaries_to_grade_by(id, grade)
