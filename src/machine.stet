@@ -174,8 +174,6 @@ pub fn Machine.relabel(
   reason: NewReason,
   now: Moment,
 ) {
-  proved require @parcel?.relabeling is none and @parcel?.label != label
-
   var parcel = @parcel_named(id)
   parcel.relabel(label, supervisor, reason, now)
   @parcel = parcel

@@ -154,7 +154,7 @@ pub fn Parcel.check_new_label(self, label: Tally) {
 
 pub fn Parcel.relabel(edit self, label: Tally, supervisor: Name, reason: NewReason, now: Moment) {
   require label.stones >= 1
-  proved require @relabeling is none and label != @label and @released_at is none
+  require @relabeling is none and label != @label and @released_at is none
 
   @relabeling = Relabeling { supervisor, was: @label, earlier_sign_off: @sign_off, reason, at: now }
   @sign_off = none

@@ -87,6 +87,12 @@ pub fn State.relabel(
 ) {
   @parcel(id).check_new_label(label)
   if @released.has(id) { fail Rejection.released }
+
+  // Those refusals meet what `Parcel.relabel` requires of the parcel.
+  prove @machine.parcel is some(inside)
+    and inside.relabeling is none
+    and inside.label != label
+    and inside.released_at is none
   @machine.relabel(id, label, by.name, reason, now)
 }
 
