@@ -131,7 +131,7 @@ proof fn pairs_are_long(a: Stone, b: Stone) {
   // Neither stone is over 8/3 as long as the other, and the shadow is shortest at that ratio.
   // That's just above the cube root of 10, times 5.5 / 4.5 for the longest and shortest shapes.
   cubes_keep_order(3 * a.length, 8 * b.length)
-  cubes_keep_order(3 * b.length, 8 * a.length)
+  cubes_keep_order(3 * b.length, 8 * a.length)  // Either stone may be the longer.
 }
 
 proof fn cubes_keep_order(a: Int, b: Int) {
